@@ -1,0 +1,268 @@
+#define _POSIX_C_SOURCE 200809L
+#define _FILE_OFFSET_BITS 64
+
+#include "tlog.h"
+
+#include <assert.h>
+#include <dirent.h>
+#include <errno.h>
+#include <fcntl.h>
+#include <stdio.h>
+#include <stdlib.h>
+#include <string.h>
+#include <sys/stat.h>
+#include <unistd.h>
+
+#define SUFFIX ".tlog"
+#define LENGTH_SIZE 2
+#define TIME_SIZE 8
+#define VEHICLE_SIZE 4
+#define HEADER_SIZE (TIME_SIZE + VEHICLE_SIZE)
+#define MAX_LENGTH 65535
+#define MAX_TIME UINT64_C(253402300799999)
+#define BUFFER_SIZE (1024 * 1024)
+
+struct tlog_reader {
+    int folder;
+    struct dirent **names;
+    size_t name_count;
+    size_t next_name;
+
+    /* The place in the current file. Between files, file is NULL. */
+    FILE *file;
+    int64_t size; /* As it was when the file was opened. Whatever is added later isn't read. */
+    int64_t offset;
+
+    /*
+     * The current batch. At most one run of skipped frames comes before each record. A batch that
+     * isn't full may end with one more run, and then the problem that ends its file.
+     */
+    tlog_record records[TLOG_MAX_BATCH];
+    size_t record_count;
+    tlog_problem problems[TLOG_MAX_BATCH + 1];
+    size_t problem_count;
+    int is_skipping;
+    unsigned char buffer[BUFFER_SIZE];
+    size_t buffer_used;
+};
+
+static int has_suffix(const struct dirent *entry)
+{
+    const char *dot = strrchr(entry->d_name, '.');
+
+    return dot != NULL && strcmp(dot, SUFFIX) == 0;
+}
+
+/* This isn't alphasort, whose order depends on the locale. */
+static int by_name(const struct dirent **a, const struct dirent **b)
+{
+    return strcmp((*a)->d_name, (*b)->d_name);
+}
+
+tlog_reader *tlog_open(const char *folder)
+{
+    tlog_reader *reader = calloc(1, sizeof *reader);
+    int count, error;
+
+    if (reader == NULL)
+        return NULL;
+    reader->folder = open(folder, O_RDONLY | O_DIRECTORY | O_CLOEXEC);
+    count = reader->folder < 0 ? -1 : scandir(folder, &reader->names, has_suffix, by_name);
+    if (count < 0) {
+        error = errno;
+        tlog_close(reader);
+        errno = error;
+        return NULL;
+    }
+    reader->name_count = (size_t)count;
+    return reader;
+}
+
+size_t tlog_file_count(const tlog_reader *reader)
+{
+    return reader->name_count;
+}
+
+static void close_file(tlog_reader *reader)
+{
+    if (reader->file != NULL)
+        fclose(reader->file);
+    reader->file = NULL;
+}
+
+void tlog_close(tlog_reader *reader)
+{
+    size_t i;
+
+    close_file(reader);
+    if (reader->folder >= 0)
+        close(reader->folder);
+    for (i = 0; i < reader->name_count; i++)
+        free(reader->names[i]);
+    free(reader->names);
+    free(reader);
+}
+
+static tlog_problem *add_problem(tlog_reader *reader, tlog_fault fault)
+{
+    tlog_problem *problem;
+
+    assert(reader->problem_count < sizeof reader->problems / sizeof *problem);
+    problem = &reader->problems[reader->problem_count++];
+    memset(problem, 0, sizeof *problem);
+    problem->fault = fault;
+    problem->offset = reader->offset;
+    return problem;
+}
+
+/* Reports a problem after which nothing more can be read from the current file. */
+static tlog_problem *abandon_file(tlog_reader *reader, tlog_fault fault)
+{
+    tlog_problem *problem = add_problem(reader, fault);
+
+    if (fault == TLOG_UNREADABLE)
+        problem->error = errno;
+    close_file(reader);
+    return problem;
+}
+
+static void skip_frame(tlog_reader *reader, tlog_fault fault)
+{
+    if (!reader->is_skipping)
+        add_problem(reader, fault);
+    reader->is_skipping = 1;
+    reader->problems[reader->problem_count - 1].frames_skipped++;
+}
+
+static void open_next_file(tlog_reader *reader)
+{
+    const char *name = reader->names[reader->next_name++]->d_name;
+    struct stat status;
+    int descriptor;
+
+    reader->offset = 0;
+
+    /* Without O_NONBLOCK, opening a pipe would wait for a writer. */
+    descriptor = openat(reader->folder, name, O_RDONLY | O_NOFOLLOW | O_NONBLOCK | O_CLOEXEC);
+    if (descriptor < 0) {
+        abandon_file(reader, errno == ELOOP ? TLOG_NOT_FILE : TLOG_UNREADABLE);
+        return;
+    }
+
+    if (fstat(descriptor, &status) != 0)
+        abandon_file(reader, TLOG_UNREADABLE);
+    else if (!S_ISREG(status.st_mode))
+        abandon_file(reader, TLOG_NOT_FILE);
+    else if ((reader->file = fdopen(descriptor, "rb")) == NULL)
+        abandon_file(reader, TLOG_UNREADABLE);
+    else
+        reader->size = status.st_size;
+
+    if (reader->file == NULL)
+        close(descriptor);
+}
+
+/* Returns 0, having abandoned the file, if the bytes couldn't all be read. */
+static int read_bytes(tlog_reader *reader, unsigned char *into, size_t count)
+{
+    if (fread(into, 1, count, reader->file) == count)
+        return 1;
+    abandon_file(reader, ferror(reader->file) ? TLOG_UNREADABLE : TLOG_SHRANK);
+    return 0;
+}
+
+static uint64_t little_endian(const unsigned char *bytes, int count)
+{
+    uint64_t value = 0;
+
+    while (count-- > 0)
+        value = value << 8 | bytes[count];
+    return value;
+}
+
+/* Adds a frame that has been read into the buffer to the batch, as a record or as damage. */
+static void decode_frame(tlog_reader *reader, const unsigned char *body, size_t length)
+{
+    tlog_record *record;
+    uint64_t time;
+
+    if (length < HEADER_SIZE) {
+        skip_frame(reader, TLOG_TOO_SHORT);
+        return;
+    }
+    time = little_endian(body, TIME_SIZE);
+    if (time > MAX_TIME) {
+        skip_frame(reader, TLOG_BAD_TIME);
+        return;
+    }
+
+    record = &reader->records[reader->record_count++];
+    record->offset = reader->offset;
+    record->time = (int64_t)time;
+    record->vehicle = (uint32_t)little_endian(body + TIME_SIZE, VEHICLE_SIZE);
+    record->payload = body + HEADER_SIZE;
+    record->payload_size = length - HEADER_SIZE;
+    reader->buffer_used += length;
+    reader->is_skipping = 0;
+}
+
+static void read_frame(tlog_reader *reader)
+{
+    unsigned char prefix[LENGTH_SIZE];
+    unsigned char *body = reader->buffer + reader->buffer_used;
+    int64_t bytes_left = reader->size - reader->offset;
+    uint16_t length;
+
+    if (bytes_left == 0) {
+        close_file(reader);
+        return;
+    }
+    if (bytes_left < LENGTH_SIZE) {
+        abandon_file(reader, TLOG_CUT_LENGTH);
+        return;
+    }
+    if (!read_bytes(reader, prefix, LENGTH_SIZE))
+        return;
+
+    length = (uint16_t)little_endian(prefix, LENGTH_SIZE);
+    bytes_left -= LENGTH_SIZE;
+    if (length > bytes_left) {
+        tlog_problem *problem = abandon_file(reader, TLOG_OVERRUN);
+
+        problem->length = length;
+        problem->bytes_left = bytes_left;
+        return;
+    }
+    if (!read_bytes(reader, body, length))
+        return;
+
+    decode_frame(reader, body, length);
+    reader->offset += LENGTH_SIZE + length;
+}
+
+int tlog_read(tlog_reader *reader, size_t max_records, tlog_batch *batch)
+{
+    assert(max_records >= 1 && max_records <= TLOG_MAX_BATCH);
+    reader->record_count = 0;
+    reader->problem_count = 0;
+    reader->buffer_used = 0;
+    reader->is_skipping = 0;
+
+    if (reader->file == NULL) {
+        if (reader->next_name == reader->name_count)
+            return 0;
+        open_next_file(reader);
+    }
+
+    /* Only a record can fill a batch, so a run of skipped frames is never split between two. */
+    while (reader->file != NULL && reader->record_count < max_records
+           && BUFFER_SIZE - reader->buffer_used >= MAX_LENGTH)
+        read_frame(reader);
+
+    batch->file = reader->names[reader->next_name - 1]->d_name;
+    batch->records = reader->records;
+    batch->record_count = reader->record_count;
+    batch->problems = reader->problems;
+    batch->problem_count = reader->problem_count;
+    return 1;
+}

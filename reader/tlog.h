@@ -1,0 +1,77 @@
+/*
+ * tlog: reads a folder of vehicle telemetry logs.
+ *
+ * A log is a regular file whose name ends in ".tlog". It holds frames, one after another, and
+ * nothing else. All numbers are unsigned and little-endian.
+ *
+ *     2 bytes   length: how many bytes of the frame follow these two
+ *     8 bytes   time, in milliseconds since 1970 in UTC, up to the end of the year 9999
+ *     4 bytes   vehicle number
+ *     the rest  payload, which may be empty
+ *
+ * There's no global state, but one reader must only be used by one thread at a time.
+ */
+#ifndef TLOG_H
+#define TLOG_H
+
+#include <stddef.h>
+#include <stdint.h>
+
+#define TLOG_MAX_BATCH 4096
+
+typedef struct tlog_reader tlog_reader;
+
+typedef struct {
+    int64_t offset; /* Where the frame starts in its file. */
+    int64_t time;
+    uint32_t vehicle;
+    const unsigned char *payload;
+    size_t payload_size;
+} tlog_record;
+
+typedef enum {
+    /* After these, the reader goes on to the next file. */
+    TLOG_NOT_FILE,   /* The name is that of a folder, a link, a pipe or a device. */
+    TLOG_UNREADABLE, /* A system call failed. */
+    TLOG_SHRANK,     /* The file got shorter while it was being read. */
+    TLOG_CUT_LENGTH, /* Only one byte of the frame's length is there. */
+    TLOG_OVERRUN,    /* The frame runs past the end of the file. */
+
+    /* After these, it goes on to the next frame. */
+    TLOG_TOO_SHORT, /* The frame has no room for a time and a vehicle. */
+    TLOG_BAD_TIME   /* The time is after the year 9999. */
+} tlog_fault;
+
+typedef struct {
+    tlog_fault fault;
+    int64_t offset;
+    int64_t frames_skipped; /* Damaged frames in a row are one problem, with the first one's fault. */
+    uint16_t length;        /* For TLOG_OVERRUN: the length that the frame gives, */
+    int64_t bytes_left;     /* and how many bytes the file has after that length. */
+    int error;              /* For TLOG_UNREADABLE: the errno. */
+} tlog_problem;
+
+/* All of a batch is from one file. The reader owns its memory, and reuses it in the next call. */
+typedef struct {
+    const char *file;
+    const tlog_record *records;
+    size_t record_count;
+    const tlog_problem *problems;
+    size_t problem_count;
+} tlog_batch;
+
+/* Lists the logs in a folder, to be read in order of name. Returns NULL and sets errno on failure. */
+tlog_reader *tlog_open(const char *folder);
+
+size_t tlog_file_count(const tlog_reader *reader);
+
+/*
+ * Reads on from where the last call stopped, for at most max_records, which must be from 1 to
+ * TLOG_MAX_BATCH. A batch may have fewer, or none. Returns 0 when every file has been read, and
+ * otherwise 1.
+ */
+int tlog_read(tlog_reader *reader, size_t max_records, tlog_batch *batch);
+
+void tlog_close(tlog_reader *reader);
+
+#endif

@@ -1,0 +1,151 @@
+/*
+ * Tests the C reader by itself, in the current folder. reader.sh builds it with sanitizers, which
+ * catch the memory errors that the reader's answers wouldn't show.
+ */
+#define _POSIX_C_SOURCE 200809L
+
+#include <assert.h>
+#include <errno.h>
+#include <stdio.h>
+#include <unistd.h>
+
+#include "tlog.h"
+
+static void put_number(FILE *file, uint64_t value, int size)
+{
+    for (; size > 0; size--, value >>= 8)
+        putc((int)(value & 255), file);
+}
+
+static void put_frame(FILE *file, uint64_t time, size_t payload_size)
+{
+    put_number(file, 12 + payload_size, 2);
+    put_number(file, time, 8);
+    put_number(file, 7, 4);
+    while (payload_size-- > 0)
+        putc((int)(time & 255), file);
+}
+
+typedef struct {
+    size_t records, problems;
+    tlog_problem last_problem;
+} totals;
+
+/* Reads the rest, and closes the reader. The records' times must be 0, 1, 2 and so on from first. */
+static totals finish(tlog_reader *reader, size_t max_records, int64_t first)
+{
+    totals found = {0};
+    tlog_batch batch;
+    size_t i, at;
+
+    while (tlog_read(reader, max_records, &batch)) {
+        assert(batch.record_count <= max_records);
+        for (i = 0; i < batch.record_count; i++, found.records++) {
+            const tlog_record *record = &batch.records[i];
+
+            assert(record->time == first + (int64_t)found.records && record->vehicle == 7);
+            for (at = 0; at < record->payload_size; at++)
+                assert(record->payload[at] == (record->time & 255));
+        }
+        for (i = 0; i < batch.problem_count; i++, found.problems++)
+            found.last_problem = batch.problems[i];
+    }
+    assert(!tlog_read(reader, max_records, &batch));
+    tlog_close(reader);
+    return found;
+}
+
+static void test_cut_at_every_byte(void)
+{
+    FILE *file = fopen("a.tlog", "wb");
+    int i, size;
+
+    for (i = 0; i < 3; i++)
+        put_frame(file, i, 6); /* 20 bytes in all */
+    fclose(file);
+
+    for (size = 60; size >= 0; size--) {
+        int extra = size % 20;
+        totals found;
+
+        assert(truncate("a.tlog", size) == 0);
+        found = finish(tlog_open("."), 2, 0);
+        assert(found.records == (size_t)size / 20 && found.problems == (extra > 0));
+        if (extra > 0) {
+            assert(found.last_problem.offset == size - extra);
+            assert(found.last_problem.fault == (extra == 1 ? TLOG_CUT_LENGTH : TLOG_OVERRUN));
+        }
+        if (extra > 1)
+            assert(found.last_problem.length == 18 && found.last_problem.bytes_left == extra - 2);
+    }
+}
+
+static void test_largest_frames(void)
+{
+    FILE *file = fopen("a.tlog", "wb");
+    totals found;
+    int i;
+
+    for (i = 0; i < 100; i++)
+        put_frame(file, i, 65535 - 12);
+    fclose(file);
+    found = finish(tlog_open("."), TLOG_MAX_BATCH, 0);
+    assert(found.records == 100 && found.problems == 0);
+}
+
+static void test_most_problems_in_a_batch(void)
+{
+    FILE *file = fopen("a.tlog", "wb");
+    totals found;
+    int i;
+
+    for (i = 0; i < TLOG_MAX_BATCH - 1; i++) {
+        put_number(file, 0, 2);
+        put_frame(file, i, 0);
+    }
+    put_number(file, 0, 5); /* Two empty frames, and half of a length. */
+    fclose(file);
+    found = finish(tlog_open("."), TLOG_MAX_BATCH, 0);
+    assert(found.records == TLOG_MAX_BATCH - 1 && found.problems == TLOG_MAX_BATCH + 1);
+}
+
+/* Gives a file of 1,000 frames a new size after its first has been read. */
+static totals read_while_resized(off_t frames)
+{
+    FILE *file = fopen("a.tlog", "wb");
+    tlog_reader *reader;
+    tlog_batch batch;
+    int i;
+
+    for (i = 0; i < 1000; i++)
+        put_frame(file, i, 10000 - 14);
+    fclose(file);
+    reader = tlog_open(".");
+    assert(tlog_read(reader, 1, &batch) && truncate("a.tlog", frames * 10000) == 0);
+    return finish(reader, 100, 1);
+}
+
+static void test_files_that_change(void)
+{
+    totals found = read_while_resized(2000);
+    tlog_reader *reader;
+
+    assert(found.records == 999 && found.problems == 0);
+    found = read_while_resized(900);
+    assert(found.records == 899 && found.problems == 1 && found.last_problem.fault == TLOG_SHRANK);
+
+    reader = tlog_open(".");
+    assert(unlink("a.tlog") == 0);
+    found = finish(reader, 1, 0);
+    assert(found.last_problem.fault == TLOG_UNREADABLE && found.last_problem.error == ENOENT);
+}
+
+int main(void)
+{
+    assert(tlog_open("missing") == NULL && errno == ENOENT);
+    test_cut_at_every_byte();
+    test_largest_frames();
+    test_most_problems_in_a_batch();
+    test_files_that_change();
+    return 0;
+}
