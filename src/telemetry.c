@@ -1,0 +1,65 @@
+// Answers the port in telemetry.stet by calling the reader in reader/.
+// files: reader
+// cc: -Ireader reader/tlog.c
+#include <errno.h>
+#include <stdlib.h>
+#include <string.h>
+#include "stet.h"
+#include "tlog.h"
+
+static void telemetry_free_Reader(Reader *self) { tlog_close((tlog_reader *)self); }
+
+static StetOutcome telemetry_Reader_open(Text folder, StetOutcome ok(Reader *result)) {
+  tlog_reader *reader = tlog_open(folder.data);
+  if (!reader) return stet_fail("%s", strerror(errno));
+  if (tlog_file_count(reader) == 0) {
+    tlog_close(reader);
+    return stet_fail("The folder has no .tlog files");
+  }
+  return ok((Reader *)reader);
+}
+
+static Fault skipped(const tlog_problem *problem, Damage first) {
+  return (Fault){.kind = Fault_skipped, .skipped = {.frames = problem->frames_skipped, .first = first}};
+}
+
+static Fault fault_of(const tlog_problem *problem) {
+  switch (problem->fault) {
+    case TLOG_NOT_FILE: return (Fault){.kind = Fault_not_file};
+    case TLOG_UNREADABLE:
+      return (Fault){.kind = Fault_unreadable, .unreadable = stet_string(strerror(problem->error))};
+    case TLOG_SHRANK: return (Fault){.kind = Fault_shrank};
+    case TLOG_CUT_LENGTH: return (Fault){.kind = Fault_cut_length};
+    case TLOG_OVERRUN:
+      return (Fault){
+        .kind = Fault_overrun,
+        .overrun = {.length = problem->length, .bytes_left = problem->bytes_left},
+      };
+    case TLOG_TOO_SHORT: return skipped(problem, Damage_too_short);
+    case TLOG_BAD_TIME: return skipped(problem, Damage_bad_time);
+  }
+  abort();
+}
+
+// The result points into the reader's buffer. That's safe because the call has the reader to itself
+// until the result has been copied.
+static BatchOrNone telemetry_Reader_next_batch(Reader *self, int64_t max_records) {
+  tlog_batch read;
+  if (!tlog_read((tlog_reader *)self, max_records, &read)) return (BatchOrNone){.is_some = false};
+
+  Batch batch = {.file = {(const uint8_t *)read.file, strlen(read.file)}};
+  for (size_t i = 0; i < read.record_count; i++) {
+    const tlog_record *record = &read.records[i];
+    stet_push(&batch.records, (Record){
+      .offset = record->offset,
+      .time = record->time,
+      .vehicle = record->vehicle,
+      .payload = {record->payload, record->payload_size},
+    });
+  }
+  for (size_t i = 0; i < read.problem_count; i++) {
+    const tlog_problem *problem = &read.problems[i];
+    stet_push(&batch.problems, (Problem){.offset = problem->offset, .fault = fault_of(problem)});
+  }
+  return (BatchOrNone){.is_some = true, .value = batch};
+}

@@ -1,0 +1,47 @@
+// These tests call the real C reader, in its sandbox. testdata/make.py shows what's in each log.
+
+data Found { records: List<(Text, Record)> = [], problems: List<(Text, Problem)> = [] }
+
+fn read_all(folder: grants.Readable, max_records: BatchSize) -> Found {
+  var found = Found {}
+  each_batch(folder, max_records, batch => {
+    expect batch.records.size <= max_records
+    file = batch.file.utf8_lossy()
+    for record in batch.records { found.records.push((file, record)) }
+    for problem in batch.problems { found.problems.push((file, problem)) }
+  })
+
+  found
+}
+
+test "every record is returned once, whatever the size of a batch" {
+  found = read_all(grants.readable("testdata/clean"), each(1, 2, 3, max_batch_size))
+  expect found.problems == []
+  expect found.records == [
+    ("a.tlog", Record { offset: 0, time: 1000, vehicle: 1, payload: "start".bytes }),
+    ("a.tlog", Record { offset: 19, time: 3000, vehicle: 1, payload: [] }),
+    ("a.tlog", Record { offset: 33, time: 3000, vehicle: 1, payload: "stop".bytes }),
+    (
+      "c.tlog",
+      Record { offset: 0, time: 2000, vehicle: 0xffff_ffff, payload: [0, 255, 27, 92, 10] },
+    ),
+    ("c.tlog", Record { offset: 19, time: priority.max_time, vehicle: 2, payload: "last".bytes }),
+  ]
+}
+
+test "damage is reported, and the records around it are returned" {
+  found = read_all(grants.readable("testdata/damaged"), each(1, 2, max_batch_size))
+  expect found.records.map(((_, record)) => record.time) == [1000, 3000, 4000, 5000]
+  expect found.problems == [
+    ("a.tlog", Problem { offset: 14, fault: :overrun(length: 19, bytes_left: 18) }),
+    ("b.tlog", Problem { offset: 14, fault: :cut_length }),
+    ("c.tlog", Problem { offset: 0, fault: :skipped(frames: 1, first: :bad_time) }),
+    ("c.tlog", Problem { offset: 28, fault: :skipped(frames: 3, first: :too_short) }),
+  ]
+}
+
+test "a folder with no logs is refused" {
+  expect read_all(grants.readable("testdata/no_logs"), 1) fails glue.LibraryError {
+    message: "The folder has no .tlog files",
+  }
+}

@@ -1,0 +1,12 @@
+"""Writes telemetry frames, for the tests and for testdata/make.py."""
+import struct
+
+MAX_TIME = 253_402_300_799_999
+SECOND = 1000
+HOUR = 3600 * SECOND
+DAY = 24 * HOUR
+OCTOBER_2026 = 1_790_812_800 * SECOND
+
+
+def frame(time, vehicle, payload=b""):
+    return struct.pack("<HQI", 12 + len(payload), time, vehicle) + payload

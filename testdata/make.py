@@ -1,0 +1,22 @@
+"""Writes the logs in this folder, and so shows what's in them. Run it after a change."""
+import sys
+from pathlib import Path
+
+here = Path(__file__).parent
+sys.path.append(str(here.parent / "test"))
+from tlog import MAX_TIME, frame
+
+logs = {
+    "clean/a.tlog": frame(1000, 1, b"start") + frame(3000, 1) + frame(3000, 1, b"stop"),
+    "clean/b.tlog": b"",
+    "clean/c.tlog": frame(2000, 0xFFFFFFFF, b"\0\xff\x1b\\\n") + frame(MAX_TIME, 2, b"last"),
+    "clean/c.tlog.bak": frame(1, 3, b"not a log"),
+    "damaged/a.tlog": frame(1000, 1) + frame(2000, 1, b"cut off")[:-1],
+    "damaged/b.tlog": frame(3000, 2) + b"\x0c",
+    "damaged/c.tlog": frame(MAX_TIME + 1, 3) + frame(4000, 3) + b"\x0b\0" + bytes(11 + 4) + frame(5000, 3),
+    "no_logs/notes.txt": b"This isn't a log.\n",
+}
+
+for name, contents in logs.items():
+    (here / name).parent.mkdir(exist_ok=True)
+    (here / name).write_bytes(contents)
