@@ -32,6 +32,7 @@ struct tlog_reader {
     FILE *file;
     int64_t size; /* As it was when the file was opened. Whatever is added later isn't read. */
     int64_t offset;
+    uint64_t last_time;
 
     /*
      * The current batch. At most one run of skipped frames comes before each record. A batch that
@@ -141,6 +142,7 @@ static void open_next_file(tlog_reader *reader)
     int descriptor;
 
     reader->offset = 0;
+    reader->last_time = 0;
 
     /* Without O_NONBLOCK, opening a pipe would wait for a writer. */
     descriptor = openat(reader->folder, name, O_RDONLY | O_NOFOLLOW | O_NONBLOCK | O_CLOEXEC);
@@ -195,6 +197,10 @@ static void decode_frame(tlog_reader *reader, const unsigned char *body, size_t 
         skip_frame(reader, TLOG_BAD_TIME);
         return;
     }
+    if (time < reader->last_time) {
+        skip_frame(reader, TLOG_BACKWARD);
+        return;
+    }
 
     record = &reader->records[reader->record_count++];
     record->offset = reader->offset;
@@ -203,6 +209,7 @@ static void decode_frame(tlog_reader *reader, const unsigned char *body, size_t 
     record->payload = body + HEADER_SIZE;
     record->payload_size = length - HEADER_SIZE;
     reader->buffer_used += length;
+    reader->last_time = time;
     reader->is_skipping = 0;
 }
 

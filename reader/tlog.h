@@ -9,6 +9,8 @@
  *     4 bytes   vehicle number
  *     the rest  payload, which may be empty
  *
+ * Within a file, no time is earlier than the one before it. Different files may overlap in time.
+ *
  * There's no global state, but one reader must only be used by one thread at a time.
  */
 #ifndef TLOG_H
@@ -39,7 +41,8 @@ typedef enum {
 
     /* After these, it goes on to the next frame. */
     TLOG_TOO_SHORT, /* The frame has no room for a time and a vehicle. */
-    TLOG_BAD_TIME   /* The time is after the year 9999. */
+    TLOG_BAD_TIME,  /* The time is after the year 9999. */
+    TLOG_BACKWARD   /* The time is before that of the last record returned from this file. */
 } tlog_fault;
 
 typedef struct {

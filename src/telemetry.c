@@ -37,13 +37,15 @@ static Fault fault_of(const tlog_problem *problem) {
       };
     case TLOG_TOO_SHORT: return skipped(problem, Damage_too_short);
     case TLOG_BAD_TIME: return skipped(problem, Damage_bad_time);
+    case TLOG_BACKWARD: return skipped(problem, Damage_backward);
   }
   abort();
 }
 
 // The result points into the reader's buffer. That's safe because the call has the reader to itself
 // until the result has been copied.
-static BatchOrNone telemetry_Reader_next_batch(Reader *self, int64_t max_records) {
+static BatchOrNone telemetry_Reader_next_batch(Reader *self, int64_t max_records, MarkOrNone previous) {
+  (void)previous;  // This is only for the operation's claim.
   tlog_batch read;
   if (!tlog_read((tlog_reader *)self, max_records, &read)) return (BatchOrNone){.is_some = false};
 

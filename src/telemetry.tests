@@ -45,3 +45,32 @@ test "a folder with no logs is refused" {
     message: "The folder has no .tlog files",
   }
 }
+
+test "a time that goes backward is skipped, unless it's in another file" {
+  found = read_all(grants.readable("testdata/backward"), each(1, 2, max_batch_size))
+  expect found.records.map(((_, record)) => record.time) == [50, 50, 60, 5]
+  expect found.problems == [
+    ("a.tlog", Problem { offset: 14, fault: :skipped(frames: 2, first: :backward) }),
+    ("a.tlog", Problem { offset: 70, fault: :skipped(frames: 1, first: :backward) }),
+  ]
+}
+
+fn batch_of(file: Str, times: [Time]) -> Batch {
+  records = times.map(time => Record { offset: 0, time, vehicle: 0, payload: [] })
+  Batch { file: file.bytes, records, problems: [] }
+}
+
+test "the check on the reader's answers looks within a batch and across batches" {
+  mark = Mark { file: "b".bytes, time: 5 }
+  expect batch_of("b", [5, 5, 6]).is_in_order(mark)
+  expect batch_of("b", []).is_in_order(mark)
+  expect batch_of("c", [0]).is_in_order(mark)
+  expect not batch_of("b", [1, 3, 2]).is_in_order(none)
+  expect not batch_of("b", [4]).is_in_order(mark)
+  expect not batch_of("a", [9]).is_in_order(mark)
+}
+
+test "each batch is checked against the last record before it" {
+  each_batch(grants.readable("testdata/backward"), 2, _ => {})
+  expect Telemetry.next_batch.calls.map(call => call.args.previous?.time) == [none, 50, 60, 5]
+}
