@@ -1,0 +1,56 @@
+// What the command prints. Whatever comes from a log is escaped, so that it can't break a line or
+// control the terminal.
+import time
+import ./telemetry { Damage, Fault, Problem, Record }
+
+// A record, and the name of the file that it's from.
+pub data Sourced { file: List<u8>, record: Record }
+
+// Records with the same time stay in the order that they were read.
+pub fn oldest_first(records: [Sourced]) -> List<Sourced> {
+  records.sorted_by(it => (it.record.time, it.file[..], it.record.offset))
+}
+
+pub fn record_line(sourced: Sourced) -> Text {
+  record = sourced.record
+  when = time.format_ms(Moment.from_ms(record.time))
+  "{when}\t{record.vehicle}\t{place(sourced.file, record.offset)}\t{escaped(record.payload)}\n"
+}
+
+pub fn problem_message(file: [u8], problem: Problem) -> Text {
+  "{place(file, problem.offset)}: {fault_message(problem.fault)}"
+}
+
+fn place(file: [u8], offset: Size) -> Text { "{escaped(file)}:{offset}" }
+
+fn fault_message(fault: Fault) -> Text {
+  match fault {
+    :skipped(1, damage) => "skipped a frame that {damage_message(damage)}"
+    :skipped(frames, first) =>
+      "skipped {frames} damaged frames, starting with one that {damage_message(first)}"
+    :cut_length => "the file ends in the middle of a frame's length"
+    :overrun(length, bytes_left) => "a frame of length {length} runs past the {bytes_left.with_noun("byte", "bytes")} left in the file"
+    :not_file => "not a regular file"
+    :shrank => "the file got shorter while it was being read"
+    :unreadable(reason) => "can't read the file: {reason}"
+  }
+}
+
+table damage_message(damage: Damage) -> Str {
+  :too_short => "is too short to hold a record"
+  :bad_time  => "is dated after the year 9999"
+  :backward  => "goes back in time"
+}
+
+fn escaped(bytes: [u8]) -> Text {
+  var text = ""
+  for byte in bytes {
+    match byte {
+      '\\' => text.add("\\\\")
+      ' '..='~' => text.push(byte)
+      else => text.add("\\x{byte.hex(2)}")
+    }
+  }
+
+  text
+}
