@@ -39,10 +39,39 @@ pub fn luck(bits: u64) -> Luck {
 // Returns the last landmark at or before this time.
 pub fn landmark_at(time: Time, half_life: HalfLife) -> Landmark { time / half_life }
 
+// The priority that a record would have if the landmark never moved, in exact arithmetic.
+pub spec fn since_1970(time: Int, luck: Int, half_life: HalfLife) -> Int {
+  time * one / half_life + luck
+}
+
 // A time may be long before the landmark, since files overlap in time. Its priority is then far
 // below zero, and is never clamped, because that would make old records tie.
 pub fn of(time: Time, luck: Luck, half_life: HalfLife, landmark: Landmark) -> Int {
+  claim result == since_1970(time, luck, half_life) - landmark * one
+
   whole = landmark_at(time, half_life) - landmark
   fraction = (time % half_life) * one / half_life
   whole * one + fraction + luck
+}
+
+// Being newer never counts against a record, and no luck makes up for 61 half-lives.
+pub proof fn newer_is_favored(
+  older: Time,
+  newer: Time,
+  a: Luck,
+  b: Luck,
+  half_life: HalfLife,
+  landmark: Landmark,
+) {
+  require older <= newer
+
+  claim of(older, a, half_life, landmark) <= of(newer, a, half_life, landmark)
+  claim if newer - older >= 61 * half_life {
+    of(older, a, half_life, landmark) < of(newer, b, half_life, landmark)
+  }
+
+  prove (older + 61 * half_life) * one / half_life == older * one / half_life + 61 * one
+  prove if newer - older >= 61 * half_life {
+    newer * one / half_life >= (older + 61 * half_life) * one / half_life
+  }
 }

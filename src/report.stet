@@ -8,6 +8,9 @@ pub data Sourced { file: List<u8>, record: Record }
 
 // Records with the same time stay in the order that they were read.
 pub fn oldest_first(records: [Sourced]) -> List<Sourced> {
+  claim is_permutation(result, records)
+  claim every i in 1..result.size { result[i - 1].record.time <= result[i].record.time }
+
   records.sorted_by(it => (it.record.time, it.file[..], it.record.offset))
 }
 

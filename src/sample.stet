@@ -15,37 +15,162 @@ pub type Sample<T> {
   half_life: HalfLife,
   landmark: Landmark,
   held: Heap<Entry<T>>,  // The lowest priority comes first, as the next to be replaced.
+  offered: ProofOnly<List<Candidate<T>>>,
+  dropped: ProofOnly<List<Candidate<T>>>,
+}
+  // The sample is never over its size, and drops nothing while it has room.
+  claim @held.size == min(@capacity, @offered.size)
+
+  // Each candidate is either held or dropped, and none is made up or held twice.
+  claim is_permutation(candidates(@held.items()) + @dropped, @offered)
+
+  // Nothing that was dropped outranks anything that's held. The landmark plays no part in this.
+  claim every gone in @dropped {
+    every entry in @held.items() { rank(gone, @half_life) <= rank(entry.candidate, @half_life) }
+  }
+
+  // A stored priority is the one that its candidate would get if it were offered now.
+  claim every entry in @held.items() {
+    entry.priority == rank(entry.candidate, @half_life) - @landmark * priority.one
+  }
+  claim is_heap(@held.items(), is_lower)
+
+spec fn rank<T>(candidate: Candidate<T>, half_life: HalfLife) -> Int {
+  priority.since_1970(candidate.time, candidate.luck, half_life)
+}
+
+spec fn candidates<T>(entries: [Entry<T>]) -> [Candidate<T>] {
+  entries.map(entry => entry.candidate)
 }
 
 fn is_lower<T>(a: Entry<T>, b: Entry<T>) -> Bool { a.priority < b.priority }
 
 pub fn Sample.new<T>(capacity: Capacity, half_life: HalfLife) -> Sample<T> {
-  Sample { capacity, half_life, landmark: 0, held: Heap() }
+  claim result.capacity == capacity and result.half_life == half_life and result.offered.size == 0
+
+  Sample {
+    capacity,
+    half_life,
+    landmark: 0,
+    held: Heap(),
+    offered: proof_only([]),
+    dropped: proof_only([]),
+  }
 }
 
 // If a candidate ties with the lowest priority in a full sample, the one that's already held stays.
 pub fn Sample.offer<T>(edit self, take candidate: Candidate<T>) {
+  claim identical(@offered, old @offered + [old candidate])
+  claim @capacity == old @capacity and @half_life == old @half_life
+
+  // The landmark keeps up with the times, and only moves forward.
+  claim @landmark >= max(old @landmark, (old candidate.time) / @half_life - max_lead)
+
   reached = priority.landmark_at(candidate.time, @half_life)
   if reached - @landmark > max_lead { @move_landmark(reached) }
 
-  rank = priority.of(candidate.time, candidate.luck, @half_life, @landmark)
-  entry = Entry { priority: rank, candidate }
-  if @held.size < @capacity {
-    @held.push(entry, is_lower)
-  } else if @held.peek() is some(lowest) and is_lower(lowest, entry) {
-    _ = @held.replace_first(entry, is_lower)
+  entry = Entry {
+    priority: priority.of(candidate.time, candidate.luck, @half_life, @landmark),
+    candidate,
   }
+
+  spec before = @held.items()
+  spec added = entry
+  proof heap_root_is_minimum(before, is_lower)
+  proof permutation_size(candidates(before) + @dropped, @offered)
+  if @held.size < @capacity {
+    prove @dropped.size == 0
+    @held.push(entry, is_lower)
+    proof permutation_map(@held.items(), before + [added], it => it.candidate)
+    prove identical(candidates(before + [added]), candidates(before) + [added.candidate])
+    proof pushing_loses_none(
+      candidates(before),
+      candidates(@held.items()),
+      @dropped,
+      @offered,
+      added.candidate,
+    )
+  } else if @held.peek() is some(lowest) and is_lower(lowest, entry) {
+    replaced = @held.replace_first(entry, is_lower)
+    proof permutation_map(@held.items(), before.with_item_at(0, added), it => it.candidate)
+    prove identical(
+      candidates(before.with_item_at(0, added)),
+      candidates(before).with_item_at(0, added.candidate),
+    )
+    proof replacing_loses_none(
+      candidates(before),
+      candidates(@held.items()),
+      @dropped,
+      @offered,
+      added.candidate,
+    )
+    @dropped = proof_only(@dropped + [replaced.candidate])
+  } else {
+    @dropped = proof_only(@dropped + [entry.candidate])
+  }
+
+  @offered = proof_only(@offered + [added.candidate])
+}
+
+proof fn pushing_loses_none<T: Exact>(
+  before: [T],
+  after: [T],
+  dropped: [T],
+  offered: [T],
+  added: T,
+) {
+  require is_permutation(before + dropped, offered)
+  require is_permutation(after, before + [added])
+  claim is_permutation(after + dropped, offered + [added])
+}
+
+proof fn replacing_loses_none<T: Exact>(
+  before: [T],
+  after: [T],
+  dropped: [T],
+  offered: [T],
+  added: T,
+) {
+  require before.size > 0, is_permutation(before + dropped, offered)
+  require is_permutation(after, before.with_item_at(0, added))
+  claim is_permutation(after + (dropped + [before[0]]), offered + [added])
 }
 
 fn Sample.move_landmark<T>(edit self, to: Landmark) {
+  // The same candidates are held, and each priority is lower by the same integer.
+  claim is_permutation(candidates(@held.items()), candidates((old @held).items()))
+  claim every entry in @held.items() {
+    any was in (old @held).items() {
+      identical(entry.candidate, was.candidate)
+        and entry.priority == was.priority - (to - old @landmark) * priority.one
+    }
+  }
+
+  claim identical(self, Sample { ..old self, landmark: to, held: @held })
+
   shift = (to - @landmark) * priority.one
   var entries = replace(edit @held, Heap()).into_list()
-  for edit entry in entries { entry.priority -= shift }
+  spec before = entries
+  for at, edit entry in entries {
+    invariant entries.size == before.size
+    invariant every i in 0..entries.size {
+      identical(entries[i].candidate, before[i].candidate)
+        and entries[i].priority == before[i].priority - if i < at { shift } else { 0 }
+    }
+
+    entry.priority -= shift
+  }
+
+  spec after = entries
+  prove identical(candidates(after), candidates(before))
   @held = Heap.of(entries, is_lower)
+  proof permutation_map(@held.items(), after, entry => entry.candidate)
   @landmark = to
 }
 
 // Returns what the sample holds, in no particular order.
 pub fn Sample.items<T: Copy>(self) -> List<T> {
+  claim identical(result, candidates(@held.items()).map(candidate => candidate.item))
+
   @held.unordered().map(entry => entry.candidate.item)
 }
