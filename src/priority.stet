@@ -70,7 +70,6 @@ pub proof fn newer_is_favored(
     of(older, a, half_life, landmark) < of(newer, b, half_life, landmark)
   }
 
-  prove (older + 61 * half_life) * one / half_life == older * one / half_life + 61 * one
   prove if newer - older >= 61 * half_life {
     newer * one / half_life >= (older + 61 * half_life) * one / half_life
   }

@@ -77,63 +77,19 @@ pub fn Sample.offer<T>(edit self, take candidate: Candidate<T>) {
   spec before = @held.items()
   spec added = entry
   proof heap_root_is_minimum(before, is_lower)
-  proof permutation_size(candidates(before) + @dropped, @offered)
   if @held.size < @capacity {
     prove @dropped.size == 0
     @held.push(entry, is_lower)
-    proof permutation_map(@held.items(), before + [added], it => it.candidate)
-    prove identical(candidates(before + [added]), candidates(before) + [added.candidate])
-    proof pushing_loses_none(
-      candidates(before),
-      candidates(@held.items()),
-      @dropped,
-      @offered,
-      added.candidate,
-    )
+    proof pushing_loses_none(before, @held.items(), @dropped, @offered, added)
   } else if @held.peek() is some(lowest) and is_lower(lowest, entry) {
     replaced = @held.replace_first(entry, is_lower)
-    proof permutation_map(@held.items(), before.with_item_at(0, added), it => it.candidate)
-    prove identical(
-      candidates(before.with_item_at(0, added)),
-      candidates(before).with_item_at(0, added.candidate),
-    )
-    proof replacing_loses_none(
-      candidates(before),
-      candidates(@held.items()),
-      @dropped,
-      @offered,
-      added.candidate,
-    )
+    proof replacing_loses_none(before, @held.items(), @dropped, @offered, added)
     @dropped = proof_only(@dropped + [replaced.candidate])
   } else {
     @dropped = proof_only(@dropped + [entry.candidate])
   }
 
   @offered = proof_only(@offered + [added.candidate])
-}
-
-proof fn pushing_loses_none<T: Exact>(
-  before: [T],
-  after: [T],
-  dropped: [T],
-  offered: [T],
-  added: T,
-) {
-  require is_permutation(before + dropped, offered)
-  require is_permutation(after, before + [added])
-  claim is_permutation(after + dropped, offered + [added])
-}
-
-proof fn replacing_loses_none<T: Exact>(
-  before: [T],
-  after: [T],
-  dropped: [T],
-  offered: [T],
-  added: T,
-) {
-  require before.size > 0, is_permutation(before + dropped, offered)
-  require is_permutation(after, before.with_item_at(0, added))
-  claim is_permutation(after + (dropped + [before[0]]), offered + [added])
 }
 
 fn Sample.move_landmark<T>(edit self, to: Landmark) {
@@ -150,21 +106,9 @@ fn Sample.move_landmark<T>(edit self, to: Landmark) {
 
   shift = (to - @landmark) * priority.one
   var entries = replace(edit @held, Heap()).into_list()
-  spec before = entries
-  for at, edit entry in entries {
-    invariant entries.size == before.size
-    invariant every i in 0..entries.size {
-      identical(entries[i].candidate, before[i].candidate)
-        and entries[i].priority == before[i].priority - if i < at { shift } else { 0 }
-    }
-
-    entry.priority -= shift
-  }
-
-  spec after = entries
-  prove identical(candidates(after), candidates(before))
+  for edit entry in entries { entry.priority -= shift }
+  prove identical(candidates(entries), candidates((old @held).items()))
   @held = Heap.of(entries, is_lower)
-  proof permutation_map(@held.items(), after, entry => entry.candidate)
   @landmark = to
 }
 
@@ -173,4 +117,38 @@ pub fn Sample.items<T: Copy>(self) -> List<T> {
   claim identical(result, candidates(@held.items()).map(candidate => candidate.item))
 
   @held.unordered().map(entry => entry.candidate.item)
+}
+
+proof fn pushing_loses_none<T>(
+  before: [Entry<T>],
+  after: [Entry<T>],
+  dropped: [Candidate<T>],
+  offered: [Candidate<T>],
+  added: Entry<T>,
+) {
+  require is_permutation(candidates(before) + dropped, offered)
+  require is_permutation(after, before + [added])
+  claim is_permutation(candidates(after) + dropped, offered + [added.candidate])
+
+  prove identical(candidates(before + [added]), candidates(before) + [added.candidate])
+  prove is_permutation(candidates(after), candidates(before) + [added.candidate])
+}
+
+proof fn replacing_loses_none<T>(
+  before: [Entry<T>],
+  after: [Entry<T>],
+  dropped: [Candidate<T>],
+  offered: [Candidate<T>],
+  added: Entry<T>,
+) {
+  require before.size > 0, is_permutation(candidates(before) + dropped, offered)
+  require is_permutation(after, before.with_item_at(0, added))
+  claim is_permutation(
+    candidates(after) + (dropped + [before[0].candidate]),
+    offered + [added.candidate],
+  )
+
+  spec expected = candidates(before).with_item_at(0, added.candidate)
+  prove identical(candidates(before.with_item_at(0, added)), expected)
+  prove is_permutation(candidates(after), expected)
 }
