@@ -129,9 +129,6 @@ proof fn pushing_loses_none<T>(
   require is_permutation(candidates(before) + dropped, offered)
   require is_permutation(after, before + [added])
   claim is_permutation(candidates(after) + dropped, offered + [added.candidate])
-
-  prove identical(candidates(before + [added]), candidates(before) + [added.candidate])
-  prove is_permutation(candidates(after), candidates(before) + [added.candidate])
 }
 
 proof fn replacing_loses_none<T>(
@@ -149,6 +146,5 @@ proof fn replacing_loses_none<T>(
   )
 
   spec expected = candidates(before).with_item_at(0, added.candidate)
-  prove identical(candidates(before.with_item_at(0, added)), expected)
   prove is_permutation(candidates(after), expected)
 }
