@@ -19,3 +19,20 @@
    order, whether they were read before the move or after it.
 6. Recent records are favored, and the sample is printed oldest first.
 7. The reader can read none of my files outside the log folder, and nothing is ever changed.
+
+## Other rules
+- Files are read in the byte order of their names, and may overlap in time. Records with the same
+  time are printed in the order that they were read.
+- If two priorities tie for the last place in the sample, the record that's already held stays.
+- A frame that runs past its file ends that file, since nothing marks where the next frame starts.
+  The records before it still count, and so do the other files.
+- A frame that's too short for a record, is dated after 9999 or goes back in time is stepped over.
+  Several in a row are one report, with their count and the first one's place and fault.
+- A `.tlog` that's a link, a folder, a pipe or a device is reported, and isn't read. Files with
+  other names are ignored, as are subfolders.
+- A log is read up to the size that it had when it was opened. So if a logger is partway through a
+  frame, that frame is reported. A file that gets shorter than that while it's read is reported too.
+- A log's name may be any bytes, but the folder's path has to be UTF-8, or it's reported as missing.
+  Naming the folder by a link gets around that.
+- The limits on the half-life, which the spec doesn't give, keep priorities within 64 bits. Any part
+  of a millisecond in it is dropped.

@@ -1,12 +1,26 @@
 """Writes the logs in this folder, and so shows what's in them. Run it after a change."""
+import random
 import sys
 from pathlib import Path
 
 here = Path(__file__).parent
 sys.path.append(str(here.parent / "test"))
-from tlog import MAX_TIME, frame
+from tlog import HOUR, MAX_TIME, OCTOBER_2026, frame
+
+
+def van_log(vehicle):
+    """Returns 90 days of readings, two a day."""
+    rng, log = random.Random(vehicle), b""
+    for half_day in range(180):
+        speed = rng.randrange(110)
+        reading = b"speed=%d rpm=%d coolant=%d" % (speed, 800 + 22 * speed, rng.randrange(80, 99))
+        log += frame(OCTOBER_2026 + half_day * 12 * HOUR + rng.randrange(12 * HOUR), vehicle, reading)
+    return log
+
 
 logs = {
+    "fleet/van-17.tlog": van_log(17),
+    "fleet/van-42.tlog": van_log(42),
     "clean/a.tlog": frame(1000, 1, b"start") + frame(3000, 1) + frame(3000, 1, b"stop"),
     "clean/b.tlog": b"",
     "clean/c.tlog": frame(2000, 0xFFFFFFFF, b"\0\xff\x1b\\\n") + frame(MAX_TIME, 2, b"last"),
