@@ -59,6 +59,7 @@ of half-lives, so nothing has to be rounded.
   It never makes one up or holds one twice.
 - Moving the landmark subtracts the same integer from every priority. A record that's read after
   the move ranks against the others just as it would have if the landmark had stayed put.
+- Priorities fit in 64 bits, for every time and half-life, and however far the landmark moves.
 - With equal luck, a newer record never has a lower priority, and no luck makes up for being 61
   half-lives older.
 - The sort before printing puts the records oldest first, and loses none.
@@ -74,5 +75,4 @@ of half-lives, so nothing has to be rounded.
   It's run under memory sanitizers, and compared with a separate parser on random, damaged logs.
 - That the command offers every record to the sample, and prints what the sample holds.
 - That luck has the right distribution, so that a record's chance halves with each half-life.
-- That priorities fit in 64 bits after the longest move. An overflow would stop the program.
 - The options, messages and exit codes.

@@ -63,6 +63,9 @@ pub fn Sample.offer<T>(edit self, take candidate: Candidate<T>) {
   claim identical(@offered, old @offered + [old candidate])
   claim @capacity == old @capacity and @half_life == old @half_life
 
+  // Every priority fits in 64 bits, however far the landmark moves.
+  claim never panics
+
   // The landmark keeps up with the times, and only moves forward.
   claim @landmark >= max(old @landmark, (old candidate.time) / @half_life - max_lead)
 
