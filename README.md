@@ -57,12 +57,15 @@ of half-lives, so nothing has to be rounded.
 - The sample never holds more records than its size, and drops none while it has room.
 - Of the records offered to it, none that it dropped has a higher priority than one that it holds.
   It never makes one up or holds one twice.
+- A full sample changes only for a record that outranks one that it holds, so the held record wins a
+  tie.
 - Moving the landmark subtracts the same integer from every priority. A record that's read after
   the move ranks against the others just as it would have if the landmark had stayed put.
 - Priorities fit in 64 bits, for every time and half-life, and however far the landmark moves.
 - With equal luck, a newer record never has a lower priority, and no luck makes up for being 61
   half-lives older.
-- The sort before printing puts the records oldest first, and loses none.
+- The sort before printing puts the records oldest first, and loses none. Those with the same time
+  go by file name and then by offset, which is the order that they're read in.
 
 ## What's checked as it runs
 - Every batch from the C reader is checked: times within a file never go backward, even from one

@@ -6,10 +6,23 @@ import ./telemetry { Damage, Fault, Problem, Record }
 // A record, and the name of the file that it's from.
 pub data Sourced { file: List<u8>, record: Record }
 
-// Records with the same time stay in the order that they were read.
+// Files are read in the byte order of their names, each from start to end.
+pub spec fn is_read_before(a: Sourced, b: Sourced) -> Bool {
+  a.file < b.file or (a.file == b.file and a.record.offset < b.record.offset)
+}
+
 pub fn oldest_first(records: [Sourced]) -> List<Sourced> {
   claim is_permutation(result, records)
   claim every i in 1..result.size { result[i - 1].record.time <= result[i].record.time }
+
+  // Records with the same time come in the order that they were read.
+  claim every later in 0..result.size {
+    every earlier in 0..later {
+      if result[earlier].record.time == result[later].record.time {
+        not is_read_before(result[later], result[earlier])
+      }
+    }
+  }
 
   records.sorted_by(it => (it.record.time, it.file[..], it.record.offset))
 }

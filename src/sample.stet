@@ -43,6 +43,12 @@ spec fn candidates<T>(entries: [Entry<T>]) -> [Candidate<T>] {
   entries.map(entry => entry.candidate)
 }
 
+spec fn outranks_any<T>(candidate: Candidate<T>, entries: [Entry<T>], half_life: HalfLife) -> Bool {
+  any entry in entries {
+    rank(entry.candidate, half_life) < rank(candidate, half_life)
+  }
+}
+
 fn is_lower<T>(a: Entry<T>, b: Entry<T>) -> Bool { a.priority < b.priority }
 
 pub fn Sample.new<T>(capacity: Capacity, half_life: HalfLife) -> Sample<T> {
@@ -58,10 +64,16 @@ pub fn Sample.new<T>(capacity: Capacity, half_life: HalfLife) -> Sample<T> {
   }
 }
 
-// If a candidate ties with the lowest priority in a full sample, the one that's already held stays.
 pub fn Sample.offer<T>(edit self, take candidate: Candidate<T>) {
   claim identical(@offered, old @offered + [old candidate])
   claim @capacity == old @capacity and @half_life == old @half_life
+
+  // A full sample changes only for a candidate that outranks one that's held, so in a tie the one
+  // that's held stays.
+  claim if (old @held).size == @capacity
+      and not outranks_any(old candidate, (old @held).items(), @half_life) {
+    is_permutation(candidates(@held.items()), candidates((old @held).items()))
+  }
 
   // Every priority fits in 64 bits, however far the landmark moves.
   claim never panics
