@@ -1,12 +1,13 @@
 #!/usr/bin/env python3
-"""Compares the built program with a plain reading of the format, on random and damaged logs."""
+"""Compares the built program with a plain parser and a plain sampler, on random and damaged logs."""
 import os
 import random
 import re
 import subprocess
 from datetime import datetime, timedelta
 
-from tlog import DAY, MAX_TIME, frame
+from decay import highest
+from tlog import DAY, HOUR, MAX_TIME, OCTOBER_2026, SECOND, frame
 
 
 def escaped(data):
@@ -60,25 +61,47 @@ def run(folder, *options):
     return done.returncode, done.stdout.splitlines(), places
 
 
-for case in range(150):
-    rng, folder = random.Random(case), f"case-{case}"
+def write_logs(folder, logs):
+    """Returns the records in the order that they should be read, and the problems' places."""
     os.mkdir(folder)
     records, places = [], []
-    for name in sorted(rng.sample([b"a.tlog", b"B.tlog", b"a\n.tlog", b"\xff.tlog"], rng.randint(1, 4))):
-        data = random_log(rng)
+    for name, data in sorted(logs.items()):
         with open(os.path.join(folder.encode(), name), "wb") as file:
             file.write(data)
         found, problems = parse(data)
         records += [(time, name, *rest) for time, *rest in found]
         places += [f"{escaped(name)}:{at}" for at in problems]
-    lines, code = [line(*record) for record in sorted(records)], 1 if places else 0
-    assert run(folder, "--size", "100000") == (code, lines, places), folder
+    return records, places
 
-    # A smaller sample is some of the same lines, in the same order. With the same seed the
-    # priorities are the same, so it's also part of a sample that's one larger.
-    options = ["--seed", str(case), "--half-life", rng.choice(["1s", "1h", "3650d"])]
-    size = rng.randint(1, 10)
-    small, larger = (run(folder, "--size", str(n), *options) for n in [size, size + 1])
-    chosen = set(small[1])
-    assert small == (code, [each for each in lines if each in chosen], places), folder
-    assert len(chosen) == min(size, len(lines)) and chosen <= set(larger[1]), folder
+
+def outcome(sample, places):
+    """Returns what `run` should. Equal times go by file and offset, which is the order read."""
+    return 1 if places else 0, [line(*record) for record in sorted(sample)], places
+
+
+HALF_LIVES = {"1s": SECOND, "1h": HOUR, "3650d": 3650 * DAY}
+
+for case in range(150):
+    rng, folder = random.Random(case), f"case-{case}"
+    names = sorted(rng.sample([b"a.tlog", b"B.tlog", b"a\n.tlog", b"\xff.tlog"], rng.randint(1, 4)))
+    records, places = write_logs(folder, {name: random_log(rng) for name in names})
+    assert run(folder, "--size", "100000") == outcome(records, places), folder
+
+    half_life, smaller = rng.choice(list(HALF_LIVES)), rng.randint(1, 10)
+    for size in [smaller, smaller + 1]:
+        expected = outcome(highest(records, size, HALF_LIVES[half_life], case), places)
+        assert run(folder, f"--size={size}", f"--half-life={half_life}", f"--seed={case}") == expected, folder
+
+# Those times are mostly far apart. Here each log takes several batches, and with a half-life of 1s
+# the landmark last moves five seconds before the first log ends. So the sample has records that were
+# held through the move, records that came after it, and older ones that were read later.
+times = range(OCTOBER_2026, OCTOBER_2026 + 2055 * SECOND, 200)
+logs = {b"%d.tlog" % van: b"".join(frame(time, van) for time in times) for van in range(3)}
+records, _ = write_logs("close", logs)
+for options, size, half_life, seed in [
+    (["--size=300", "--half-life=1s"], 300, SECOND, 1),
+    (["--size=5000", "--half-life=1001.9ms"], 5000, 1001, 2**32),
+    ([], 20, 7 * DAY, 2**64 - 1),
+]:
+    expected = outcome(highest(records, size, half_life, seed), [])
+    assert run("close", *options, f"--seed={seed}") == expected, options
