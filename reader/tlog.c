@@ -127,12 +127,16 @@ static tlog_problem *abandon_file(tlog_reader *reader, tlog_fault fault)
     return problem;
 }
 
-static void skip_frame(tlog_reader *reader, tlog_fault fault)
+static void skip_frame(tlog_reader *reader, tlog_fault fault, size_t length)
 {
+    tlog_problem *problem;
+
     if (!reader->is_skipping)
         add_problem(reader, fault);
     reader->is_skipping = 1;
-    reader->problems[reader->problem_count - 1].frames_skipped++;
+    problem = &reader->problems[reader->problem_count - 1];
+    problem->frames_skipped++;
+    problem->bytes_skipped += LENGTH_SIZE + length;
 }
 
 static void open_next_file(tlog_reader *reader)
@@ -141,6 +145,7 @@ static void open_next_file(tlog_reader *reader)
     struct stat status;
     int descriptor;
 
+    reader->size = 0;
     reader->offset = 0;
     reader->last_time = 0;
 
@@ -189,16 +194,16 @@ static void decode_frame(tlog_reader *reader, const unsigned char *body, size_t 
     uint64_t time;
 
     if (length < HEADER_SIZE) {
-        skip_frame(reader, TLOG_TOO_SHORT);
+        skip_frame(reader, TLOG_TOO_SHORT, length);
         return;
     }
     time = little_endian(body, TIME_SIZE);
     if (time > MAX_TIME) {
-        skip_frame(reader, TLOG_BAD_TIME);
+        skip_frame(reader, TLOG_BAD_TIME, length);
         return;
     }
     if (time < reader->last_time) {
-        skip_frame(reader, TLOG_BACKWARD);
+        skip_frame(reader, TLOG_BACKWARD, length);
         return;
     }
 
@@ -267,6 +272,8 @@ int tlog_read(tlog_reader *reader, size_t max_records, tlog_batch *batch)
         read_frame(reader);
 
     batch->file = reader->names[reader->next_name - 1]->d_name;
+    batch->file_size = reader->size;
+    batch->end = reader->file != NULL ? reader->offset : reader->size;
     batch->records = reader->records;
     batch->record_count = reader->record_count;
     batch->problems = reader->problems;

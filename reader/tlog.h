@@ -49,6 +49,7 @@ typedef struct {
     tlog_fault fault;
     int64_t offset;
     int64_t frames_skipped; /* Damaged frames in a row are one problem, with the first one's fault. */
+    int64_t bytes_skipped;  /* How much of the file those frames take up. */
     uint16_t length;        /* For TLOG_OVERRUN: the length that the frame gives, */
     int64_t bytes_left;     /* and how many bytes the file has after that length. */
     int error;              /* For TLOG_UNREADABLE: the errno. */
@@ -57,6 +58,8 @@ typedef struct {
 /* All of a batch is from one file. The reader owns its memory, and reuses it in the next call. */
 typedef struct {
     const char *file;
+    int64_t file_size; /* As it was when the file was opened, or 0 if it couldn't be. */
+    int64_t end;       /* Where the next batch will start, or file_size if the file is done with. */
     const tlog_record *records;
     size_t record_count;
     const tlog_problem *problems;

@@ -41,8 +41,8 @@ fn place(file: [u8], offset: Size) -> Text { "{escaped(file)}:{offset}" }
 
 fn fault_message(fault: Fault) -> Text {
   match fault {
-    :skipped(1, damage) => "skipped a frame that {damage_message(damage)}"
-    :skipped(frames, first) =>
+    :skipped(1, _, damage) => "skipped a frame that {damage_message(damage)}"
+    :skipped(frames, _, first) =>
       "skipped {frames} damaged frames, starting with one that {damage_message(first)}"
     :cut_length => "the file ends in the middle of a frame's length"
     :overrun(length, bytes_left) => "a frame of length {length} runs past the {bytes_left.with_noun("byte", "bytes")} left in the file"

@@ -26,7 +26,7 @@ fn message(fault: Fault) -> Text { problem_message("a\n.tlog", Problem { offset:
 expect message(:not_file) == `a\x0a.tlog:5: not a regular file`
 expect message(:shrank).ends_with(": the file got shorter while it was being read")
 expect message(:unreadable("I/O error")).ends_with(": can't read the file: I/O error")
-expect message(:skipped(1, :backward)).ends_with(": skipped a frame that goes back in time")
+expect message(:skipped(1, 14, :backward)).ends_with(": skipped a frame that goes back in time")
 
 expect message(:overrun(9, 1))
   .ends_with(": a frame of length 9 runs past the 1 byte left in the file")

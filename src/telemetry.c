@@ -19,8 +19,15 @@ static StetOutcome telemetry_Reader_open(Text folder, StetOutcome ok(Reader *res
   return ok((Reader *)reader);
 }
 
+static int64_t telemetry_Reader_log_count(Reader *self) {
+  return tlog_file_count((tlog_reader *)self);
+}
+
 static Fault skipped(const tlog_problem *problem, Damage first) {
-  return (Fault){.kind = Fault_skipped, .skipped = {.frames = problem->frames_skipped, .first = first}};
+  return (Fault){
+    .kind = Fault_skipped,
+    .skipped = {.frames = problem->frames_skipped, .bytes = problem->bytes_skipped, .first = first},
+  };
 }
 
 static Fault fault_of(const tlog_problem *problem) {
@@ -44,12 +51,16 @@ static Fault fault_of(const tlog_problem *problem) {
 
 // The result points into the reader's buffer. That's safe because the call has the reader to itself
 // until the result has been copied.
-static BatchOrNone telemetry_Reader_next_batch(Reader *self, int64_t max_records, MarkOrNone previous) {
-  (void)previous;  // This is only for the operation's claim.
+static BatchOrNone telemetry_Reader_next_batch(Reader *self, int64_t max_records, Mark previous) {
+  (void)previous;  // This is only for the operation's claims.
   tlog_batch read;
   if (!tlog_read((tlog_reader *)self, max_records, &read)) return (BatchOrNone){.is_some = false};
 
-  Batch batch = {.file = {(const uint8_t *)read.file, strlen(read.file)}};
+  Batch batch = {
+    .file = {(const uint8_t *)read.file, strlen(read.file)},
+    .file_size = read.file_size,
+    .end = read.end,
+  };
   for (size_t i = 0; i < read.record_count; i++) {
     const tlog_record *record = &read.records[i];
     stet_push(&batch.records, (Record){

@@ -35,8 +35,8 @@ test "damage is reported, and the records around it are returned" {
   expect found.problems == [
     ("a.tlog", Problem { offset: 14, fault: :overrun(length: 19, bytes_left: 18) }),
     ("b.tlog", Problem { offset: 14, fault: :cut_length }),
-    ("c.tlog", Problem { offset: 0, fault: :skipped(frames: 1, first: :bad_time) }),
-    ("c.tlog", Problem { offset: 28, fault: :skipped(frames: 3, first: :too_short) }),
+    ("c.tlog", Problem { offset: 0, fault: :skipped(frames: 1, bytes: 14, first: :bad_time) }),
+    ("c.tlog", Problem { offset: 28, fault: :skipped(frames: 3, bytes: 17, first: :too_short) }),
   ]
 }
 
@@ -50,27 +50,14 @@ test "a time that goes backward is skipped, unless it's in another file" {
   found = read_all(grants.readable("testdata/backward"), each(1, 2, max_batch_size))
   expect found.records.map(((_, record)) => record.time) == [50, 50, 60, 5]
   expect found.problems == [
-    ("a.tlog", Problem { offset: 14, fault: :skipped(frames: 2, first: :backward) }),
-    ("a.tlog", Problem { offset: 70, fault: :skipped(frames: 1, first: :backward) }),
+    ("a.tlog", Problem { offset: 14, fault: :skipped(frames: 2, bytes: 28, first: :backward) }),
+    ("a.tlog", Problem { offset: 70, fault: :skipped(frames: 1, bytes: 14, first: :backward) }),
   ]
 }
 
-fn batch_of(file: Str, times: [Time]) -> Batch {
-  records = times.map(time => Record { offset: 0, time, vehicle: 0, payload: [] })
-  Batch { file: file.bytes, records, problems: [] }
-}
-
-test "the check on the reader's answers looks within a batch and across batches" {
-  mark = Mark { file: "b".bytes, time: 5 }
-  expect batch_of("b", [5, 5, 6]).is_in_order(mark)
-  expect batch_of("b", []).is_in_order(mark)
-  expect batch_of("c", [0]).is_in_order(mark)
-  expect not batch_of("b", [1, 3, 2]).is_in_order(none)
-  expect not batch_of("b", [4]).is_in_order(mark)
-  expect not batch_of("a", [9]).is_in_order(mark)
-}
-
-test "each batch is checked against the last record before it" {
+test "each batch is checked against where the one before it ended" {
   each_batch(grants.readable("testdata/backward"), 2, _ => {})
-  expect Telemetry.next_batch.calls.map(call => call.args.previous?.time) == [none, 50, 60, 5]
+  marks = Telemetry.next_batch.calls.map(call => call.args.previous)
+  expect marks.map(mark => (mark.logs_left, mark.offset, mark.time))
+    == [(2, 0, 0), (1, 56, 50), (1, 84, 60), (0, 14, 5)]
 }

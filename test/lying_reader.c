@@ -15,6 +15,7 @@ struct tlog_reader {
     size_t file_count;
     char file[256];
     tlog_record records[MAX_ITEMS];
+    tlog_problem problems[MAX_ITEMS];
 };
 
 static const unsigned char payload[65536];
@@ -52,6 +53,8 @@ int tlog_read(tlog_reader *reader, size_t max_records, tlog_batch *batch)
     if (fscanf(reader->answers, "%255s", reader->file) != 1)
         return 0;
     batch->file = reader->file;
+    batch->file_size = next_number(reader);
+    batch->end = next_number(reader);
 
     batch->records = reader->records;
     batch->record_count = next_number(reader);
@@ -63,7 +66,15 @@ int tlog_read(tlog_reader *reader, size_t max_records, tlog_batch *batch)
         reader->records[i].payload_size = next_number(reader);
     }
 
-    batch->problem_count = 0;
+    batch->problems = reader->problems;
+    batch->problem_count = next_number(reader);
+    assert(batch->problem_count <= MAX_ITEMS);
+    for (i = 0; i < batch->problem_count; i++) {
+        reader->problems[i].fault = TLOG_OVERRUN;
+        reader->problems[i].offset = next_number(reader);
+        reader->problems[i].length = next_number(reader);
+        reader->problems[i].bytes_left = next_number(reader);
+    }
     return 1;
 }
 

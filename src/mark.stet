@@ -1,0 +1,99 @@
+// The checks on the C reader's answers. Each batch is checked against a mark, which says how far
+// the batches before it have got.
+import ./priority { Time }
+import ./telemetry { Batch, Problem, Record }
+
+// A frame's length takes 2 bytes, and a record's time and vehicle take 12 more.
+const length_size = 2
+const header_size = 14
+
+pub data Mark {
+  logs_left: Int,  // How many files come after this one.
+  file: List<u8>,
+  file_size: Size,
+  offset: Size,
+  time: Time,  // That of the file's last record so far, or 0.
+}
+
+// Before the first batch, it's as if a file with no name had been read to its end.
+pub fn Mark.first(log_count: Size) -> Mark {
+  Mark { logs_left: log_count, file: [], file_size: 0, offset: 0, time: 0 }
+}
+
+pub fn Mark.after(self, batch: Batch) -> Mark {
+  is_same_file = batch.file == @file
+  Mark {
+    logs_left: if is_same_file { @logs_left } else { @logs_left - 1 },
+    file: batch.file,
+    file_size: batch.file_size,
+    offset: batch.end,
+    time: batch.records.last()?.time else if is_same_file { @time } else { 0 },
+  }
+}
+
+pub fn Mark.is_last(self) -> Bool { @logs_left == 0 and @offset == @file_size }
+
+// Files have to come in order of name, so that the reader can't go back to one that it has left.
+pub fn Mark.is_in_order(self, batch: Batch) -> Bool {
+  if batch.file < @file { return false }
+
+  var latest: Time = if batch.file == @file { @time } else { 0 }
+  for record in batch.records {
+    if record.time < latest { return false }
+    latest = record.time
+  }
+
+  true
+}
+
+// A batch has to go on from the mark, or else start another file once the mark's is done with.
+pub fn Mark.leads_to(self, batch: Batch) -> Bool {
+  if batch.end > batch.file_size { return false }
+  if not batch.problems.all(problem => is_plausible(problem, batch.file_size)) { return false }
+
+  if batch.file == @file {
+    batch.file_size == @file_size and is_gapless(batch, @offset)
+  } else {
+    @logs_left > 0 and @offset == @file_size and is_gapless(batch, 0)
+  }
+}
+
+// Whether each record and problem starts where another ends, from `start` to the batch's end.
+fn is_gapless(batch: Batch, start: Size) -> Bool {
+  var at: Int = start, records_done = 0, problems_done = 0
+  loop {
+    if batch.records.get(records_done) is some(record) and record.offset == at {
+      at = record_end(record)
+      records_done += 1
+    } else if batch.problems.get(problems_done) is some(problem) and problem.offset == at {
+      at = problem_end(problem, batch.file_size)
+      problems_done += 1
+    } else {
+      break
+    }
+  }
+
+  at == batch.end and records_done == batch.records.size and problems_done == batch.problems.size
+}
+
+fn record_end(record: Record) -> Int { record.offset + header_size + record.payload.size }
+
+fn problem_end(problem: Problem, file_size: Size) -> Int {
+  match problem.fault {
+    :skipped(_, bytes, _) => problem.offset + bytes
+    :cut_length | :overrun(_, _) | :not_file | :shrank | :unreadable(_) => file_size
+  }
+}
+
+// A report has to agree with the file's size, or it could excuse leaving out frames that fit.
+fn is_plausible(problem: Problem, file_size: Size) -> Bool {
+  left = file_size - problem.offset
+  match problem.fault {
+    :skipped(frames, bytes, _) => frames >= 1 and frames * length_size <= bytes <= left
+    :cut_length => left == 1
+    :overrun(length, bytes_left) => bytes_left == left - length_size and length > bytes_left
+    :not_file => left == 0 and file_size == 0
+    :shrank => left > 0
+    :unreadable(_) => left >= 0
+  }
+}
