@@ -33,8 +33,19 @@ pub fn Mark.after(self, batch: Batch) -> Mark {
 
 pub fn Mark.is_last(self) -> Bool { @logs_left == 0 and @offset == @file_size }
 
+spec fn never_goes_back(records: [Record]) -> Bool {
+  every later in 0..records.size {
+    every earlier in 0..later { records[earlier].time <= records[later].time }
+  }
+}
+
 // Files have to come in order of name, so that the reader can't go back to one that it has left.
 pub fn Mark.is_in_order(self, batch: Batch) -> Bool {
+  claim result
+    == (@file <= batch.file
+      and never_goes_back(batch.records)
+      and (batch.file != @file or every record in batch.records { @time <= record.time }))
+
   if batch.file < @file { return false }
 
   var latest: Time = if batch.file == @file { @time } else { 0 }
@@ -48,8 +59,31 @@ pub fn Mark.is_in_order(self, batch: Batch) -> Bool {
 
 // A batch has to go on from the mark, or else start another file once the mark's is done with.
 pub fn Mark.leads_to(self, batch: Batch) -> Bool {
+  spec start = if batch.file == @file { @offset } else { 0 }
+
+  // No record runs past its file, or reaches back into an earlier batch.
+  claim if result {
+    every record in batch.records { start <= record.offset and frame_end(record) <= batch.end }
+      and start <= batch.end <= batch.file_size
+  }
+
+  // None comes twice.
+  claim if result { are_apart(batch.records) }
+
+  // What's reported isn't also read, and what's left out is reported.
+  claim if result {
+    every record in batch.records {
+      every problem in batch.problems { not is_about(problem, record.offset) }
+    }
+  }
+
+  claim if result {
+    every byte in start..batch.end { is_accounted_for(byte, batch.records, batch.problems) }
+  }
+
+  claim if result and batch.file != @file { @offset == @file_size }
+
   if batch.end > batch.file_size { return false }
-  if not batch.problems.all(problem => is_plausible(problem, batch.file_size)) { return false }
 
   if batch.file == @file {
     batch.file_size == @file_size and is_gapless(batch, @offset)
@@ -62,10 +96,31 @@ pub fn Mark.leads_to(self, batch: Batch) -> Bool {
 fn is_gapless(batch: Batch, start: Size) -> Bool {
   var at: Int = start, records_done = 0, problems_done = 0
   loop {
+    invariant start <= at
+      and 0 <= records_done <= batch.records.size
+      and 0 <= problems_done <= batch.problems.size
+    invariant every record in batch.records[..records_done] {
+      start <= record.offset and frame_end(record) <= at
+    }
+
+    invariant are_apart(batch.records[..records_done])
+    invariant every problem in batch.problems[..problems_done] {
+      problem_end(problem, batch.file_size) <= at
+    }
+
+    invariant every record in batch.records[..records_done] {
+      every problem in batch.problems[..problems_done] {
+        record.offset < problem.offset or problem_end(problem, batch.file_size) <= record.offset
+      }
+    }
+
+    invariant every byte in start..at { is_accounted_for(byte, batch.records, batch.problems) }
+
     if batch.records.get(records_done) is some(record) and record.offset == at {
       at = record_end(record)
       records_done += 1
     } else if batch.problems.get(problems_done) is some(problem) and problem.offset == at {
+      if not is_plausible(problem, batch.file_size) { return false }
       at = problem_end(problem, batch.file_size)
       problems_done += 1
     } else {
@@ -74,6 +129,26 @@ fn is_gapless(batch: Batch, start: Size) -> Bool {
   }
 
   at == batch.end and records_done == batch.records.size and problems_done == batch.problems.size
+}
+
+// The claims work this out for themselves, from the format, and don't rely on record_end.
+spec fn frame_end(record: Record) -> Int { record.offset + 2 + 8 + 4 + record.payload.size }
+
+spec fn are_apart(records: [Record]) -> Bool {
+  every later in 0..records.size {
+    every earlier in 0..later { frame_end(records[earlier]) <= records[later].offset }
+  }
+}
+
+spec fn is_accounted_for(byte: Int, records: [Record], problems: [Problem]) -> Bool {
+  (any record in records { record.offset <= byte < frame_end(record) })
+    or any problem in problems { is_about(problem, byte) }
+}
+
+// A report is about the frames that were skipped, or else about the rest of the file.
+spec fn is_about(problem: Problem, byte: Int) -> Bool {
+  problem.offset <= byte
+    and if problem.fault is :skipped(_, bytes, _) { byte < problem.offset + bytes } else { true }
 }
 
 fn record_end(record: Record) -> Int { record.offset + header_size + record.payload.size }
