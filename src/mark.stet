@@ -96,6 +96,7 @@ pub fn Mark.leads_to(self, batch: Batch) -> Bool {
 fn is_gapless(batch: Batch, start: Size) -> Bool {
   var at: Int = start, records_done = 0, problems_done = 0
   loop {
+    decreases batch.records.size - records_done + batch.problems.size - problems_done
     invariant start <= at
       and 0 <= records_done <= batch.records.size
       and 0 <= problems_done <= batch.problems.size
@@ -132,7 +133,7 @@ fn is_gapless(batch: Batch, start: Size) -> Bool {
 }
 
 // The claims work this out for themselves, from the format, and don't rely on record_end.
-spec fn frame_end(record: Record) -> Int { record.offset + 2 + 8 + 4 + record.payload.size }
+pub spec fn frame_end(record: Record) -> Int { record.offset + 2 + 8 + 4 + record.payload.size }
 
 spec fn are_apart(records: [Record]) -> Bool {
   every later in 0..records.size {
@@ -140,7 +141,7 @@ spec fn are_apart(records: [Record]) -> Bool {
   }
 }
 
-spec fn is_accounted_for(byte: Int, records: [Record], problems: [Problem]) -> Bool {
+pub spec fn is_accounted_for(byte: Int, records: [Record], problems: [Problem]) -> Bool {
   (any record in records { record.offset <= byte < frame_end(record) })
     or any problem in problems { is_about(problem, byte) }
 }

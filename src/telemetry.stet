@@ -3,6 +3,7 @@ import glue
 import grants
 import ./mark { Mark }
 import ./priority { Time }
+import ./progress { Progress }
 
 // `offset` is where the record's frame starts in its file.
 pub data Record { offset: Size, time: Time, vehicle: u32, payload: List<u8> }
@@ -50,9 +51,11 @@ port Telemetry {
 // Fails if the folder can't be listed, or has no logs.
 pub fn each_batch(folder: grants.Readable, max_records: BatchSize, handle: fn(Batch)) {
   var reader = Reader.open(folder)
-  var previous = Mark.first(reader.log_count())
-  while reader.next_batch(max_records, previous) is some(batch) {
-    previous = previous.after(batch)
+  var progress = Progress.new(reader.log_count())
+  while reader.next_batch(max_records, progress.mark) is some(batch) {
+    progress.add(batch)
     handle(batch)
   }
+
+  progress.finish()
 }
