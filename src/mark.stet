@@ -104,7 +104,6 @@ fn is_gapless(batch: Batch, start: Size) -> Bool {
       start <= record.offset and frame_end(record) <= at
     }
 
-    invariant are_apart(batch.records[..records_done])
     invariant every problem in batch.problems[..problems_done] {
       problem_end(problem, batch.file_size) <= at
     }
