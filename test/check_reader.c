@@ -6,7 +6,9 @@
 
 #include <assert.h>
 #include <errno.h>
+#include <fcntl.h>
 #include <stdio.h>
+#include <sys/stat.h>
 #include <unistd.h>
 
 #include "tlog.h"
@@ -140,12 +142,55 @@ static void test_files_that_change(void)
     assert(found.last_problem.fault == TLOG_UNREADABLE && found.last_problem.error == ENOENT);
 }
 
+/* Stet takes the reader's word for a file's size. Most of this file is a hole, which isn't read. */
+static void test_size_beyond_32_bits(void)
+{
+    const int64_t size = (INT64_C(1) << 32) + 14;
+    FILE *file = fopen("a.tlog", "wb");
+    tlog_reader *reader;
+    tlog_batch batch;
+
+    put_frame(file, 0, 0);
+    fclose(file);
+    assert(truncate("a.tlog", size) == 0);
+    reader = tlog_open(".");
+    assert(tlog_read(reader, 1, &batch) && batch.file_size == size && batch.end == 14);
+    tlog_close(reader);
+    assert(unlink("a.tlog") == 0);
+}
+
+static void test_name_that_is_a_folder(void)
+{
+    totals found;
+
+    assert(mkdir("a.tlog", 0700) == 0);
+    found = finish(tlog_open("."), 1, 0);
+    assert(found.problems == 1 && found.last_problem.fault == TLOG_NOT_FILE);
+    assert(rmdir("a.tlog") == 0);
+}
+
+static int count_open_files(void)
+{
+    int descriptor, count = 0;
+
+    for (descriptor = 0; descriptor < 1024; descriptor++)
+        count += fcntl(descriptor, F_GETFD) != -1;
+    return count;
+}
+
 int main(void)
 {
+    int open_files = count_open_files();
+
     assert(tlog_open("missing") == NULL && errno == ENOENT);
     test_cut_at_every_byte();
     test_largest_frames();
     test_most_problems_in_a_batch();
     test_files_that_change();
+    test_size_beyond_32_bits();
+    test_name_that_is_a_folder();
+
+    /* If the reader left files open, it would run out partway through a large folder. */
+    assert(count_open_files() == open_files);
     return 0;
 }

@@ -5,6 +5,7 @@ import random
 import re
 import subprocess
 from datetime import datetime, timedelta
+from pathlib import Path
 
 from decay import highest
 from tlog import DAY, HOUR, MAX_TIME, OCTOBER_2026, SECOND, frame
@@ -100,8 +101,18 @@ logs = {b"%d.tlog" % van: b"".join(frame(time, van) for time in times) for van i
 records, _ = write_logs("close", logs)
 for options, size, half_life, seed in [
     (["--size=300", "--half-life=1s"], 300, SECOND, 1),
-    (["--size=5000", "--half-life=1001.9ms"], 5000, 1001, 2**32),
+    (["--size=5000", "--half-life=1500.9ms"], 5000, 1500, 2**32),
     ([], 20, 7 * DAY, 2**64 - 1),
 ]:
     expected = outcome(highest(records, size, half_life, seed), [])
     assert run("close", *options, f"--seed={seed}") == expected, options
+
+# Stet takes the reader's word for which logs there are, so try many of them, and odd names.
+names = [b".tlog", b".hidden.tlog", b"van.17.tlog", b"a.tlog.tlog", b"-a b.tlog", b"\xff" * 250 + b".tlog"]
+names += [b"%d.tlog" % number for number in range(1500)]
+records, places = write_logs("many", {name: frame(1, 7) + b"\0" for name in names})
+for ignored in ["tlog", "atlog", "a.tlog.gz", "a.tlogs", "b.TLOG", "below/a.tlog"]:
+    path = Path("many", ignored)
+    path.parent.mkdir(exist_ok=True)
+    path.write_bytes(frame(1, 7))
+assert run("many", "--size", "100000") == outcome(records, places)
