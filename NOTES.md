@@ -23,7 +23,8 @@
 ## Other rules
 - Files are read in the byte order of their names, and may overlap in time. Records with the same
   time are printed in the order that they were read.
-- If two priorities tie for the last place in the sample, the record that's already held stays.
+- If two priorities tie for the last place in the sample, the record that's already held stays. If
+  both are held when a higher one comes, either may go.
 - A frame that runs past its file ends that file, since nothing marks where the next frame starts.
   The records before it still count, and so do the other files.
 - A frame that's too short for a record, is dated after 9999 or goes back in time is stepped over.

@@ -66,16 +66,33 @@ of half-lives, so nothing has to be rounded.
   half-lives older.
 - The sort before printing puts the records oldest first, and loses none. Those with the same time
   go by file name and then by offset, which is the order that they're read in.
+- If the reader's answers pass the checks below, then over a whole run no record runs past its file
+  or comes twice, no time in a file goes backward, and every byte of each file that the reader began
+  is in a record or a report. Every batch is checked, and so is the end of the run.
+
+These proofs stop at the sample's methods, the sort and the loop that asks for batches. They say
+nothing about the C code, or about the few lines of src/main.stet that join those parts.
 
 ## What's checked as it runs
-- Every batch from the C reader is checked: times within a file never go backward, even from one
-  batch to the next. If the reader broke that rule, the program would stop.
-- The reader runs in a sandbox. It can read the log folder and the system's programs and libraries,
-  and can't write files or use the network.
+If one of the reader's answers fails a check, the program stops with 101 and prints no sample. A test
+builds it with a reader that lies in each of these ways, and sees it stop.
+- Times are in range, and within a file never go backward, even from one batch to the next.
+- Each record or report starts where the last one ended, and together they end just where the file
+  does. A frame that's reported as running past the end has a length that does.
+- Files come in order of name, and there are as many as the reader listed at the start.
+
+The reader also runs in a sandbox. It can read the log folder and the system's programs and
+libraries, which include all of /usr, and can't change files or use the network. A test builds the
+program with a reader that tries to, and sees each attempt denied.
 
 ## What's only tested
-- All of the C reader, including that a frame that runs past its file is reported and never read.
-  It's run under memory sanitizers, and compared with a separate parser on random, damaged logs.
-- That the command offers every record to the sample, and prints what the sample holds.
-- That luck has the right distribution, so that a record's chance halves with each half-life.
-- The options, messages and exit codes.
+- All of the C reader. The checks above take its word for which logs there are, how big each is,
+  what's in a record, and whether a frame that it skips or can't read is really at fault. They also
+  see only what it returns, and not what it reads. It's run under memory sanitizers, compared with a
+  separate parser on random, damaged logs, and run on logs that grow, shrink or go meanwhile.
+- That the command offers every record to the sample, and prints what the sample holds. For a given
+  seed, a separate sampler works out which records have the highest priorities, and the output has
+  to be just those.
+- That luck is within its range, and has the right distribution, so that a record's chance halves
+  with each half-life. Luck that was out of range would stop the program.
+- The options, messages and exit codes, and the example above.
