@@ -17,6 +17,7 @@ pub type Sample<T> {
   held: Heap<Entry<T>>,  // The lowest priority comes first, as the next to be replaced.
   offered: ProofOnly<List<Candidate<T>>>,
   dropped: ProofOnly<List<Candidate<T>>>,
+  rescaled: ProofOnly<Int>,  // How many times a stored priority has been changed by a move.
 }
   // The sample is never over its size, and drops nothing while it has room.
   claim @held.size == min(@capacity, @offered.size)
@@ -34,6 +35,10 @@ pub type Sample<T> {
     entry.priority == rank(entry.candidate, @half_life) - @landmark * priority.one
   }
   claim is_heap(@held.items(), is_lower)
+
+  // All the moves together change one priority for each 1,024 half-lives at most. So their cost has
+  // a limit that doesn't depend on the sample's size, or on how many records there are.
+  claim @rescaled * 1024 <= @landmark and @rescaled < 250_000_000
 
 spec fn rank<T>(candidate: Candidate<T>, half_life: HalfLife) -> Int {
   priority.since_1970(candidate.time, candidate.luck, half_life)
@@ -61,6 +66,7 @@ pub fn Sample.new<T>(capacity: Capacity, half_life: HalfLife) -> Sample<T> {
     held: Heap(),
     offered: proof_only([]),
     dropped: proof_only([]),
+    rescaled: proof_only(0),
   }
 }
 
@@ -108,6 +114,8 @@ pub fn Sample.offer<T>(edit self, take candidate: Candidate<T>) {
 }
 
 fn Sample.move_landmark<T>(edit self, to: Landmark) {
+  proved require to - @landmark >= 1024 * @held.size
+
   // The same candidates are held, and each priority is lower by the same integer.
   claim is_permutation(candidates(@held.items()), candidates((old @held).items()))
   claim every entry in @held.items() {
@@ -117,7 +125,8 @@ fn Sample.move_landmark<T>(edit self, to: Landmark) {
     }
   }
 
-  claim identical(self, Sample { ..old self, landmark: to, held: @held })
+  claim @rescaled == old @rescaled + (old @held).size
+  claim identical(self, Sample { ..old self, landmark: to, held: @held, rescaled: @rescaled })
 
   shift = (to - @landmark) * priority.one
   var entries = replace(edit @held, Heap()).into_list()
@@ -125,6 +134,7 @@ fn Sample.move_landmark<T>(edit self, to: Landmark) {
   prove identical(candidates(entries), candidates((old @held).items()))
   @held = Heap.of(entries, is_lower)
   @landmark = to
+  @rescaled = proof_only(@rescaled + @held.size)
 }
 
 // Returns what the sample holds, in no particular order.

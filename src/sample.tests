@@ -35,8 +35,8 @@ test "the landmark moves only when a time is too far past it" {
 
 test "a move subtracts the same integer from every priority" {
   var sample = sample_of(3, second, [(500, 1), (2000, 2), (7250, 3)])
-  before = sample.held.unordered().map(entry => entry.priority - 2000 * priority.one)
-  sample.move_landmark(2000)
+  before = sample.held.unordered().map(entry => entry.priority - 4000 * priority.one)
+  sample.move_landmark(4000)
   expect sample.held.unordered().map(entry => entry.priority) == before
 }
 
