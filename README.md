@@ -50,8 +50,8 @@ There's no checksum, so damage that leaves a frame looking valid isn't noticed.
 ## How it samples
 A record's priority is the number of half-lives from the landmark to its time, plus a random term
 called its luck. That's a logarithm to base 2, and it's stored with 24 bits after the point. When a
-time is more than 1,024 half-lives past the landmark, the landmark moves up to it by a whole number
-of half-lives, so nothing has to be rounded.
+time is past the landmark by more than 1,024 half-lives for each record that's held, the landmark
+moves up to it. It moves by a whole number of half-lives, so nothing has to be rounded.
 
 ## What's proved
 - The sample never holds more records than its size, and drops none while it has room.
@@ -61,6 +61,8 @@ of half-lives, so nothing has to be rounded.
   tie.
 - Moving the landmark subtracts the same integer from every priority. A record that's read after
   the move ranks against the others just as it would have if the landmark had stayed put.
+- All of a run's moves together make fewer than 250 million of those subtractions, however large the
+  sample and the logs are.
 - Priorities fit in 64 bits, for every time and half-life, and however far the landmark moves.
 - With equal luck, a newer record never has a lower priority, and no luck makes up for being 61
   half-lives older.

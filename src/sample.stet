@@ -3,9 +3,9 @@ import ./priority { HalfLife, Landmark, Luck, Time }
 
 pub type Capacity = Int where it >= 1
 
-// The landmark moves when a time is more than this many half-lives past it. A move visits every
-// entry, so it should be rare.
-const max_lead = 1024
+// The landmark moves when a time is past it by more than this many half-lives for each entry. A
+// move visits every entry, so the more there are, the rarer it has to be.
+const lead_per_entry = 1024
 
 pub data Candidate<T> { time: Time, luck: Luck, item: T }
 type Entry<T> { priority: Int, candidate: Candidate<T> }
@@ -56,6 +56,8 @@ spec fn outranks_any<T>(candidate: Candidate<T>, entries: [Entry<T>], half_life:
 
 fn is_lower<T>(a: Entry<T>, b: Entry<T>) -> Bool { a.priority < b.priority }
 
+fn max_lead(entries: Size) -> i128 { i128(max(entries, 1)) * lead_per_entry }
+
 pub fn Sample.new<T>(capacity: Capacity, half_life: HalfLife) -> Sample<T> {
   claim result.capacity == capacity and result.half_life == half_life and result.offered.size == 0
 
@@ -85,10 +87,11 @@ pub fn Sample.offer<T>(edit self, take candidate: Candidate<T>) {
   claim never panics
 
   // The landmark keeps up with the times, and only moves forward.
-  claim @landmark >= max(old @landmark, (old candidate.time) / @half_life - max_lead)
+  claim @landmark
+    >= max(old @landmark, (old candidate.time) / @half_life - 1024 * max((old @held).size, 1))
 
   reached = priority.landmark_at(candidate.time, @half_life)
-  if reached - @landmark > max_lead { @move_landmark(reached) }
+  if reached - @landmark > max_lead(@held.size) { @move_landmark(reached) }
 
   entry = Entry {
     priority: priority.of(candidate.time, candidate.luck, @half_life, @landmark),
@@ -114,7 +117,7 @@ pub fn Sample.offer<T>(edit self, take candidate: Candidate<T>) {
 }
 
 fn Sample.move_landmark<T>(edit self, to: Landmark) {
-  proved require to - @landmark >= 1024 * @held.size
+  proved require to - @landmark >= lead_per_entry * @held.size
 
   // The same candidates are held, and each priority is lower by the same integer.
   claim is_permutation(candidates(@held.items()), candidates((old @held).items()))

@@ -33,6 +33,11 @@ test "the landmark moves only when a time is too far past it" {
   expect sample_of(1, second, [(1_025_000, 0), (0, 0), (2_049_999, 0)]).landmark == 1025
 }
 
+test "a time may be further past the landmark when more entries are held" {
+  expect sample_of(9, second, [(0, 0), (0, 0), (2_048_999, 0)]).landmark == 0
+  expect sample_of(9, second, [(0, 0), (0, 0), (2_049_000, 0)]).landmark == 2049
+}
+
 test "a move subtracts the same integer from every priority" {
   var sample = sample_of(3, second, [(500, 1), (2000, 2), (7250, 3)])
   before = sample.held.unordered().map(entry => entry.priority - 4000 * priority.one)
@@ -69,11 +74,15 @@ test "any offers leave the highest priorities" (
 // Generated times are mostly so far apart that luck plays no part. These are close together.
 test "close contests come out the same across many moves" (capacity: SmallCapacity, seed: u32) {
   var rng = random.new(seed), offers = List<(Time, Luck)>()
-  for lap in 1..=5 {
-    for step in 0..20 {
-      offers.push(((lap * 1025 - 10 + step) * second + rng.below(5000), priority.luck(rng.next())))
+  offers.grow_by(capacity, (0, 0))
+  for _ in 0..5 {
+    next_move = sample_of(capacity, second, offers).landmark + 1024 * capacity + 1
+    for at in next_move - 10..next_move + 10 {
+      offers.push((at * second + rng.below(5000), priority.luck(rng.next())))
       expect_highest_are_kept(capacity, second, offers)
     }
+
+    expect sample_of(capacity, second, offers).landmark >= next_move
   }
 }
 

@@ -93,19 +93,21 @@ for case in range(150):
         expected = outcome(highest(records, size, HALF_LIVES[half_life], case), places)
         assert run(folder, f"--size={size}", f"--half-life={half_life}", f"--seed={case}") == expected, folder
 
-# Those times are mostly far apart. Here each log takes several batches, and with a half-life of 1s
-# the landmark last moves five seconds before the first log ends. So the sample has records that were
-# held through the move, records that came after it, and older ones that were read later.
+# Those times are mostly far apart. Here each van's log takes several batches. An earlier log fills
+# the sample, and is dated so that with a short half-life the landmark moves five seconds before the
+# first van's log ends. So the sample has records that were held through the move, records that came
+# after it, and older ones that were read later.
 times = range(OCTOBER_2026, OCTOBER_2026 + 2055 * SECOND, 200)
-logs = {b"%d.tlog" % van: b"".join(frame(time, van) for time in times) for van in range(3)}
-records, _ = write_logs("close", logs)
+logs = {b"van-%d.tlog" % van: b"".join(frame(time, van) for time in times) for van in range(3)}
 for options, size, half_life, seed in [
     (["--size=300", "--half-life=1s"], 300, SECOND, 1),
     (["--size=5000", "--half-life=1500.9ms"], 5000, 1500, 2**32),
     ([], 20, 7 * DAY, 2**64 - 1),
 ]:
+    early = max(0, OCTOBER_2026 + 2050 * SECOND - (1024 * size + 1) * half_life)
+    records, _ = write_logs(f"close-{size}", {b"early.tlog": frame(early, 9) * size, **logs})
     expected = outcome(highest(records, size, half_life, seed), [])
-    assert run("close", *options, f"--seed={seed}") == expected, options
+    assert run(f"close-{size}", *options, f"--seed={seed}") == expected, options
 
 # Stet takes the reader's word for which logs there are, so try many of them, and odd names.
 names = [b".tlog", b".hidden.tlog", b"van.17.tlog", b"a.tlog.tlog", b"-a b.tlog", b"\xff" * 250 + b".tlog"]

@@ -35,10 +35,15 @@ by_week = Counter((DAYS - 1 - int(day)) // 7 for _, _, _, day in rows)
 for week in range(6):
     expect_about(by_week[week], 4000 / 2**week)
 
-# This moves the landmark over a hundred times, and that favors neither file.
+# A short half-life favors neither file.
 rows = draw("--size", "1000", "--seed", "1", "--half-life", "1m")
 assert len(rows) == 1000 and rows[0][0] >= "2026-12-29T23:20"
 expect_about(sum(vehicle == "0" for _, vehicle, _, _ in rows), 500)
+
+# Nor does this, which moves the landmark over a hundred times.
+rows = draw("--size", "70", "--seed", "1", "--half-life", "1s")
+assert len(rows) == 70 and rows[0][0] >= "2026-12-29T23:58:30"
+expect_about(sum(vehicle == "0" for _, vehicle, _, _ in rows), 35)
 
 # Only a seed makes it repeat. The files are cut short first, to be quick.
 for vehicle in [0, 1]:
