@@ -33,7 +33,6 @@
   other names are ignored, as are subfolders.
 - A log is read up to the size that it had when it was opened. So if a logger is partway through a
   frame, that frame is reported. A file that gets shorter than that while it's read is reported too.
-- A log's name may be any bytes, but the folder's path has to be UTF-8, or it's reported as missing.
-  Naming the folder by a link gets around that.
+- Neither a log's name nor the folder's path has to be UTF-8.
 - The limits on the half-life, which the spec doesn't give, keep priorities within 64 bits. Any part
   of a millisecond in it is dropped.

@@ -9,8 +9,12 @@
 
 static void telemetry_free_Reader(Reader *self) { tlog_close((tlog_reader *)self); }
 
-static StetOutcome telemetry_Reader_open(Text folder, StetOutcome ok(Reader *result)) {
-  tlog_reader *reader = tlog_open(folder.data);
+static Text telemetry_escaped_path(Text folder) { return folder; }
+
+static StetOutcome telemetry_Reader_open(Bytes path, StetOutcome ok(Reader *result)) {
+  char *folder = stet_allocate(path.size + 1);  // It's zeroed, so the copy ends as a C string does.
+  memcpy(folder, path.data, path.size);
+  tlog_reader *reader = tlog_open(folder);
   if (!reader) return stet_fail("%s", strerror(errno));
   if (tlog_file_count(reader) == 0) {
     tlog_close(reader);

@@ -1,6 +1,7 @@
 // Reads telemetry logs through the C reader. reader/tlog.h describes their format.
 import glue
 import grants
+import system
 import ./mark { Mark }
 import ./priority { Time }
 import ./progress { Progress }
@@ -38,7 +39,11 @@ pub type BatchSize = Int where 1 <= it <= max_batch_size
 foreign type Reader
 
 port Telemetry {
-  Reader.open(folder: grants.Readable) -> Reader fails glue.LibraryError
+  // Lets the reader into the folder, and returns its path. That's text, in which any byte that
+  // isn't UTF-8 is escaped, so it can't be opened as it stands.
+  escaped_path(folder: grants.Readable) readonly -> Text
+
+  Reader.open(path: [u8]) -> Reader fails glue.LibraryError
   Reader.log_count(self) readonly -> Size
 
   // Returns none when every file has been read. The reader keeps its own place, and ignores
@@ -50,7 +55,7 @@ port Telemetry {
 
 // Fails if the folder can't be listed, or has no logs.
 pub fn each_batch(folder: grants.Readable, max_records: BatchSize, handle: fn(Batch)) {
-  var reader = Reader.open(folder)
+  var reader = Reader.open(system.raw_name_bytes(Telemetry.escaped_path(folder)))
   var progress = Progress.new(reader.log_count())
   while reader.next_batch(max_records, progress.mark) is some(batch) {
     progress.add(batch)
