@@ -91,7 +91,8 @@ program with a reader that tries to, and sees each attempt denied.
 - All of the C reader. The checks above take its word for which logs there are, how big each is,
   what's in a record, and whether a frame that it skips or can't read is really at fault. They also
   see only what it returns, and not what it reads. It's run under memory sanitizers, compared with a
-  separate parser on random, damaged logs, and run on logs that grow, shrink or go meanwhile.
+  separate parser on random, damaged logs, and run on logs that grow, shrink, go or become
+  unreadable meanwhile.
 - That the command offers every record to the sample, and prints what the sample holds. For a given
   seed, a separate sampler works out which records have the highest priorities, and the output has
   to be just those.

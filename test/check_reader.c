@@ -142,6 +142,43 @@ static void test_files_that_change(void)
     assert(found.last_problem.fault == TLOG_UNREADABLE && found.last_problem.error == ENOENT);
 }
 
+/* Returns the descriptor that a file is open as. */
+static int descriptor_of(const char *path)
+{
+    struct stat wanted, status;
+    int descriptor;
+
+    assert(stat(path, &wanted) == 0);
+    for (descriptor = 0; descriptor < 1024; descriptor++)
+        if (fstat(descriptor, &status) == 0 && status.st_dev == wanted.st_dev
+            && status.st_ino == wanted.st_ino)
+            break;
+    assert(descriptor < 1024);
+    return descriptor;
+}
+
+/* Reads of a.tlog start to fail once its descriptor is swapped for a folder's. */
+static void test_read_that_fails(void)
+{
+    FILE *file = fopen("a.tlog", "wb");
+    int i, folder = open(".", O_RDONLY);
+    tlog_reader *reader;
+    tlog_batch batch;
+    totals found;
+
+    for (i = 0; i < 1000; i++)
+        put_frame(file, i, 10000 - 14);
+    fclose(file);
+    reader = tlog_open(".");
+    assert(tlog_read(reader, 1, &batch) && dup2(folder, descriptor_of("a.tlog")) >= 0);
+
+    /* Frames that stdio has already fetched still come, and the report is of the first that doesn't. */
+    found = finish(reader, 100, 1);
+    assert(found.problems == 1 && found.last_problem.offset == (1 + (int64_t)found.records) * 10000);
+    assert(found.last_problem.fault == TLOG_UNREADABLE && found.last_problem.error == EISDIR);
+    assert(close(folder) == 0 && unlink("a.tlog") == 0);
+}
+
 /* Stet takes the reader's word for a file's size. Most of this file is a hole, which isn't read. */
 static void test_size_beyond_32_bits(void)
 {
@@ -187,6 +224,7 @@ int main(void)
     test_largest_frames();
     test_most_problems_in_a_batch();
     test_files_that_change();
+    test_read_that_fails();
     test_size_beyond_32_bits();
     test_name_that_is_a_folder();
 
