@@ -73,7 +73,8 @@ moves up to it. It moves by a whole number of half-lives, so nothing has to be r
   is in a record or a report. Every batch is checked, and so is the end of the run.
 
 These proofs stop at the sample's methods, the sort and the loop that asks for batches. They say
-nothing about the C code, or about the few lines of src/main.stet that join those parts.
+nothing about the C code, about that loop handing each batch on, or about the few lines of
+src/main.stet that join those parts.
 
 ## What's checked as it runs
 If one of the reader's answers fails a check, the program stops with 101 and prints no sample. A test
@@ -93,9 +94,10 @@ program with a reader that tries to, and sees each attempt denied.
   see only what it returns, and not what it reads. It's run under memory sanitizers, compared with a
   separate parser on random, damaged logs, and run on logs that grow, shrink, go or become
   unreadable meanwhile.
-- That the command offers every record to the sample, and prints what the sample holds. For a given
-  seed, a separate sampler works out which records have the highest priorities, and the output has
-  to be just those.
+- That true answers from the reader pass the checks on their offsets and sizes.
+- That the command offers every record to the sample once, prints every report, and prints what the
+  sample holds. For a given seed, a separate sampler works out which records have the highest
+  priorities, and the output has to be just those.
 - That luck is within its range, and has the right distribution, so that a record's chance halves
   with each half-life. Luck that was out of range would stop the program.
 - The options, messages and exit codes, and the example above.

@@ -55,6 +55,10 @@ port Telemetry {
 
 // Fails if the folder can't be listed, or has no logs.
 pub fn each_batch(folder: grants.Readable, max_records: BatchSize, handle: fn(Batch)) {
+  // `progress` gets every batch, and reaches the end, so its claims are about the whole run.
+  claim if succeeds { Progress.finish called }
+  claim after Telemetry.next_batch returned some(batch) { Progress.add(_, batch) called }
+
   var reader = Reader.open(system.raw_name_bytes(Telemetry.escaped_path(folder)))
   var progress = Progress.new(reader.log_count())
   while reader.next_batch(max_records, progress.mark) is some(batch) {
