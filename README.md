@@ -28,8 +28,9 @@ a backslash as `\\`.
 | `--seed N` | random | With the same logs and options, the same seed gives the same sample. |
 
 It exits with 0 if all went well, and with 1 if it reported damage or a file that it couldn't read,
-and sampled the rest. It exits with 2 for a bad option or a folder with no logs to read, and with 3
-if the output was lost. Try `out/telemetry-sample testdata/damaged` to see some reports.
+and sampled the rest. It exits with 2 for a bad option, or a folder that it can't open or that has no
+logs, and with 3 if the output couldn't be written. A closed pipe, as after `| head`, ends it quietly
+with 141. Try `out/telemetry-sample testdata/damaged` to see some reports.
 
 Memory depends on the sample's size, and not on the length of the logs. A run over 31 million
 records (1.3 GB) took about 11 seconds and 14 MB.

@@ -51,5 +51,12 @@ if [ -e /dev/full ]; then
   expect_text err 'the output is incomplete'
 fi
 
+# Descriptor 4 is a pipe whose reader has gone, as after `| head`.
+mkfifo pipe
+mkdir clean
+write_log clean/a.tlog
+expect_exit 141 sh -c 'exec 3<> pipe 4> pipe 3<&-; "$PROGRAM" clean >&4'
+diff /dev/null err
+
 expect_exit 0 "$PROGRAM" --help
 expect_text out usage
