@@ -26,6 +26,19 @@ test "damage is reported, and the rest is still sampled" {
   ]
 }
 
+test "a flipped bit in a log's first time costs only that frame" {
+  Env.arguments = ["testdata/fleet", "--size", "1000"]
+  expect main() == 0
+  sound = Stdout.out.lines().filter(line => line.contains("van-17.tlog"))
+  expect sound.size == 180
+
+  Stdout.out.clear()
+  Env.arguments = ["testdata/flipped", "--size", "1000"]
+  expect main() == 1
+  expect Log.lines == ["telemetry-sample: van-17.tlog:0: skipped a frame that jumps ahead in time"]
+  expect Stdout.out.lines() == sound[1..]
+}
+
 test "a record that's far newer than the rest is always drawn" (seed: u64) {
   Env.arguments = ["testdata/clean", "--size", "1", "--seed", "{seed}"]
   expect main() == 0 and Stdout.out == "9999-12-31T23:59:59.999Z\t2\tc.tlog:19\tlast\n"

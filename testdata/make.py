@@ -18,9 +18,14 @@ def van_log(vehicle):
     return log
 
 
+def flipped(log, offset, bit):
+    return log[:offset] + bytes([log[offset] ^ bit]) + log[offset + 1 :]
+
+
 logs = {
     "fleet/van-17.tlog": van_log(17),
     "fleet/van-42.tlog": van_log(42),
+    "flipped/van-17.tlog": flipped(van_log(17), 7, 2),  # Its first time is in 2096.
     "clean/a.tlog": frame(1000, 1, b"start") + frame(3000, 1) + frame(3000, 1, b"stop"),
     "clean/b.tlog": b"",
     "clean/c.tlog": frame(2000, 0xFFFFFFFF, b"\0\xff\x1b\\\n") + frame(MAX_TIME, 2, b"last"),
