@@ -21,6 +21,14 @@
 #define MAX_LENGTH 65535
 #define MAX_TIME UINT64_C(253402300799999)
 #define BUFFER_SIZE (1024 * 1024)
+#define LOOK_AHEAD 2 /* A frame is judged against this many after it. */
+#define QUEUE_SIZE (1 + LOOK_AHEAD)
+
+/* A frame that fits in its file, and has been read whole. */
+typedef struct {
+    size_t length;
+    unsigned char body[MAX_LENGTH];
+} frame;
 
 struct tlog_reader {
     int folder;
@@ -28,11 +36,22 @@ struct tlog_reader {
     size_t name_count;
     size_t next_name;
 
-    /* The place in the current file. Between files, file is NULL. */
+    /* The place in the current file. Once there's no more to read from it, file is NULL. */
     FILE *file;
     int64_t size; /* As it was when the file was opened. Whatever is added later isn't read. */
-    int64_t offset;
+    int64_t read_offset;
+    int64_t offset; /* That of the next frame to be judged. */
     uint64_t last_time;
+
+    /*
+     * What has been read but isn't in a batch yet: a ring of the frames from offset to read_offset,
+     * and then any problem that ended the file.
+     */
+    frame queue[QUEUE_SIZE];
+    size_t queue_start;
+    size_t queue_count;
+    tlog_problem ending;
+    int has_ending;
 
     /*
      * The current batch. At most one run of skipped frames comes before each record. A batch that
@@ -104,27 +123,30 @@ void tlog_close(tlog_reader *reader)
     free(reader);
 }
 
-static tlog_problem *add_problem(tlog_reader *reader, tlog_fault fault)
+static tlog_problem problem_at(int64_t offset, tlog_fault fault)
 {
-    tlog_problem *problem;
+    tlog_problem problem = {0};
 
-    assert(reader->problem_count < sizeof reader->problems / sizeof *problem);
-    problem = &reader->problems[reader->problem_count++];
-    memset(problem, 0, sizeof *problem);
-    problem->fault = fault;
-    problem->offset = reader->offset;
+    problem.fault = fault;
+    problem.offset = offset;
     return problem;
 }
 
-/* Reports a problem after which nothing more can be read from the current file. */
+static void add_problem(tlog_reader *reader, tlog_problem problem)
+{
+    assert(reader->problem_count < sizeof reader->problems / sizeof problem);
+    reader->problems[reader->problem_count++] = problem;
+}
+
+/* Stops reading the current file, for a problem that's reported after the frames in the queue. */
 static tlog_problem *abandon_file(tlog_reader *reader, tlog_fault fault)
 {
-    tlog_problem *problem = add_problem(reader, fault);
-
+    reader->ending = problem_at(reader->read_offset, fault);
+    reader->has_ending = 1;
     if (fault == TLOG_UNREADABLE)
-        problem->error = errno;
+        reader->ending.error = errno;
     close_file(reader);
-    return problem;
+    return &reader->ending;
 }
 
 static void skip_frame(tlog_reader *reader, tlog_fault fault, size_t length)
@@ -132,7 +154,7 @@ static void skip_frame(tlog_reader *reader, tlog_fault fault, size_t length)
     tlog_problem *problem;
 
     if (!reader->is_skipping)
-        add_problem(reader, fault);
+        add_problem(reader, problem_at(reader->offset, fault));
     reader->is_skipping = 1;
     problem = &reader->problems[reader->problem_count - 1];
     problem->frames_skipped++;
@@ -146,6 +168,7 @@ static void open_next_file(tlog_reader *reader)
     int descriptor;
 
     reader->size = 0;
+    reader->read_offset = 0;
     reader->offset = 0;
     reader->last_time = 0;
 
@@ -187,9 +210,36 @@ static uint64_t little_endian(const unsigned char *bytes, int count)
     return value;
 }
 
-/* Adds a frame that has been read into the buffer to the batch, as a record or as damage. */
-static void decode_frame(tlog_reader *reader, const unsigned char *body, size_t length)
+static frame *queued(tlog_reader *reader, size_t position)
 {
+    return &reader->queue[(reader->queue_start + position) % QUEUE_SIZE];
+}
+
+/* Whether the first frame in the queue, which has this time, jumps ahead as tlog.h defines it. */
+static int jumps_ahead(tlog_reader *reader, uint64_t time)
+{
+    size_t i;
+
+    if (reader->queue_count < QUEUE_SIZE)
+        return 0;
+    for (i = 1; i <= LOOK_AHEAD; i++) {
+        const frame *next = queued(reader, i);
+        uint64_t next_time;
+
+        if (next->length < HEADER_SIZE)
+            return 0;
+        next_time = little_endian(next->body, TIME_SIZE);
+        if (next_time >= time || next_time < reader->last_time)
+            return 0;
+    }
+    return 1;
+}
+
+/* Adds the first frame in the queue to the batch, as a record or as damage. */
+static void decode_frame(tlog_reader *reader)
+{
+    const unsigned char *body = queued(reader, 0)->body;
+    size_t length = queued(reader, 0)->length;
     tlog_record *record;
     uint64_t time;
 
@@ -206,23 +256,29 @@ static void decode_frame(tlog_reader *reader, const unsigned char *body, size_t 
         skip_frame(reader, TLOG_BACKWARD, length);
         return;
     }
+    if (jumps_ahead(reader, time)) {
+        skip_frame(reader, TLOG_JUMPS_AHEAD, length);
+        return;
+    }
 
     record = &reader->records[reader->record_count++];
     record->offset = reader->offset;
     record->time = (int64_t)time;
     record->vehicle = (uint32_t)little_endian(body + TIME_SIZE, VEHICLE_SIZE);
-    record->payload = body + HEADER_SIZE;
     record->payload_size = length - HEADER_SIZE;
-    reader->buffer_used += length;
+    record->payload =
+        memcpy(reader->buffer + reader->buffer_used, body + HEADER_SIZE, record->payload_size);
+    reader->buffer_used += record->payload_size;
     reader->last_time = time;
     reader->is_skipping = 0;
 }
 
+/* Adds the file's next frame to the queue, or else closes the file. */
 static void read_frame(tlog_reader *reader)
 {
     unsigned char prefix[LENGTH_SIZE];
-    unsigned char *body = reader->buffer + reader->buffer_used;
-    int64_t bytes_left = reader->size - reader->offset;
+    frame *next = queued(reader, reader->queue_count);
+    int64_t bytes_left = reader->size - reader->read_offset;
     uint16_t length;
 
     if (bytes_left == 0) {
@@ -245,11 +301,34 @@ static void read_frame(tlog_reader *reader)
         problem->bytes_left = bytes_left;
         return;
     }
-    if (!read_bytes(reader, body, length))
+    if (!read_bytes(reader, next->body, length))
         return;
 
-    decode_frame(reader, body, length);
-    reader->offset += LENGTH_SIZE + length;
+    next->length = length;
+    reader->queue_count++;
+    reader->read_offset += LENGTH_SIZE + length;
+}
+
+/* Adds whatever comes next in the current file to the batch. */
+static void advance(tlog_reader *reader)
+{
+    while (reader->file != NULL && reader->queue_count < QUEUE_SIZE)
+        read_frame(reader);
+
+    if (reader->queue_count > 0) {
+        decode_frame(reader);
+        reader->offset += LENGTH_SIZE + queued(reader, 0)->length;
+        reader->queue_start = (reader->queue_start + 1) % QUEUE_SIZE;
+        reader->queue_count--;
+    } else if (reader->has_ending) {
+        add_problem(reader, reader->ending);
+        reader->has_ending = 0;
+    }
+}
+
+static int is_between_files(const tlog_reader *reader)
+{
+    return reader->file == NULL && reader->queue_count == 0 && !reader->has_ending;
 }
 
 int tlog_read(tlog_reader *reader, size_t max_records, tlog_batch *batch)
@@ -260,20 +339,20 @@ int tlog_read(tlog_reader *reader, size_t max_records, tlog_batch *batch)
     reader->buffer_used = 0;
     reader->is_skipping = 0;
 
-    if (reader->file == NULL) {
+    if (is_between_files(reader)) {
         if (reader->next_name == reader->name_count)
             return 0;
         open_next_file(reader);
     }
 
     /* Only a record can fill a batch, so a run of skipped frames is never split between two. */
-    while (reader->file != NULL && reader->record_count < max_records
+    while (!is_between_files(reader) && reader->record_count < max_records
            && BUFFER_SIZE - reader->buffer_used >= MAX_LENGTH)
-        read_frame(reader);
+        advance(reader);
 
     batch->file = reader->names[reader->next_name - 1]->d_name;
     batch->file_size = reader->size;
-    batch->end = reader->file != NULL ? reader->offset : reader->size;
+    batch->end = is_between_files(reader) ? reader->size : reader->offset;
     batch->records = reader->records;
     batch->record_count = reader->record_count;
     batch->problems = reader->problems;

@@ -42,7 +42,13 @@ typedef enum {
     /* After these, it goes on to the next frame. */
     TLOG_TOO_SHORT, /* The frame has no room for a time and a vehicle. */
     TLOG_BAD_TIME,  /* The time is after the year 9999. */
-    TLOG_BACKWARD   /* The time is before that of the last record returned from this file. */
+    TLOG_BACKWARD,  /* The time is before that of the last record returned from this file. */
+
+    /*
+     * The frame has none of those faults, but the next two fit in the file and have room for a
+     * record, and both of their times are before its own, and not before that last record's.
+     */
+    TLOG_JUMPS_AHEAD
 } tlog_fault;
 
 typedef struct {

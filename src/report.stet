@@ -53,9 +53,10 @@ fn fault_message(fault: Fault) -> Text {
 }
 
 table damage_message(damage: Damage) -> Str {
-  :too_short => "is too short to hold a record"
-  :bad_time  => "is dated after the year 9999"
-  :backward  => "goes back in time"
+  :too_short   => "is too short to hold a record"
+  :bad_time    => "is dated after the year 9999"
+  :backward    => "goes back in time"
+  :jumps_ahead => "jumps ahead in time"
 }
 
 fn escaped(bytes: [u8]) -> Text {

@@ -49,6 +49,7 @@ static Fault fault_of(const tlog_problem *problem) {
     case TLOG_TOO_SHORT: return skipped(problem, Damage_too_short);
     case TLOG_BAD_TIME: return skipped(problem, Damage_bad_time);
     case TLOG_BACKWARD: return skipped(problem, Damage_backward);
+    case TLOG_JUMPS_AHEAD: return skipped(problem, Damage_jumps_ahead);
   }
   abort();
 }

@@ -10,7 +10,7 @@ import ./progress { Progress }
 pub data Record { offset: Size, time: Time, vehicle: u32, payload: List<u8> }
 
 // What's wrong with a frame that can be stepped over.
-pub type Damage = too_short | bad_time | backward
+pub type Damage = too_short | bad_time | backward | jumps_ahead
 
 // After any of these but `skipped`, the rest of the file isn't read.
 pub type Fault =

@@ -46,12 +46,12 @@ test "a folder with no logs is refused" {
   }
 }
 
-test "a time that goes backward is skipped, unless it's in another file" {
+test "a time that's out of order is skipped, unless it's in another file" {
   found = read_all(grants.readable("testdata/backward"), each(1, 2, max_batch_size))
-  expect found.records.map(((_, record)) => record.time) == [50, 50, 60, 5]
+  expect found.records.map(((_, record)) => record.time) == [10, 20, 50, 60, 60, 5]
   expect found.problems == [
-    ("a.tlog", Problem { offset: 14, fault: :skipped(frames: 2, bytes: 28, first: :backward) }),
-    ("a.tlog", Problem { offset: 70, fault: :skipped(frames: 1, bytes: 14, first: :backward) }),
+    ("a.tlog", Problem { offset: 0, fault: :skipped(frames: 1, bytes: 14, first: :jumps_ahead) }),
+    ("a.tlog", Problem { offset: 70, fault: :skipped(frames: 3, bytes: 42, first: :backward) }),
   ]
 }
 
@@ -59,5 +59,5 @@ test "each batch is checked against where the one before it ended" {
   each_batch(grants.readable("testdata/backward"), 2, _ => {})
   marks = Telemetry.next_batch.calls.map(call => call.args.previous)
   expect marks.map(mark => (mark.logs_left, mark.offset, mark.time))
-    == [(2, 0, 0), (1, 56, 50), (1, 84, 60), (0, 14, 5)]
+    == [(2, 0, 0), (1, 42, 20), (1, 70, 60), (1, 126, 60), (0, 14, 5)]
 }

@@ -17,22 +17,32 @@ def escaped(data):
     )
 
 
+def split(data):
+    """Returns the (offset, body) of each frame that fits, and the offset of whatever is left."""
+    frames, at = [], 0
+    while (end := at + 2 + int.from_bytes(data[at : at + 2], "little")) <= len(data):
+        frames.append((at, data[at + 2 : end]))
+        at = end
+    return frames, at
+
+
 def parse(data):
     """Returns the (time, offset, vehicle, payload) of each record, and each problem's offset."""
-    records, problems, at, was_good = [], [], 0, True
-    while at < len(data):
-        end = at + 2 + int.from_bytes(data[at : at + 2], "little")
-        if end > len(data):
-            return records, problems + [at]
-        body = data[at + 2 : end]
-        time = int.from_bytes(body[:8], "little")
-        is_good = len(body) >= 12 and (records[-1][0] if records else 0) <= time <= MAX_TIME
+    frames, rest = split(data)
+    times = [int.from_bytes(body[:8], "little") if len(body) >= 12 else None for _, body in frames]
+    records, problems, was_good = [], [], True
+    for number, (at, body) in enumerate(frames):
+        time, last = times[number], records[-1][0] if records else 0
+        next_two = [each for each in times[number + 1 : number + 3] if each is not None]
+        is_good = time is not None and last <= time <= MAX_TIME
+        if is_good and len(next_two) == 2 and max(next_two) < time and min(next_two) >= last:
+            is_good = False
         if is_good:
             records.append((time, at, int.from_bytes(body[8:12], "little"), body[12:]))
         elif was_good:
             problems.append(at)
-        at, was_good = end, is_good
-    return records, problems
+        was_good = is_good
+    return records, problems + [rest] * (rest < len(data))
 
 
 def line(time, name, offset, vehicle, payload):

@@ -33,7 +33,7 @@ logs = {
     "damaged/a.tlog": frame(1000, 1) + frame(2000, 1, b"cut off")[:-1],
     "damaged/b.tlog": frame(3000, 2) + b"\x0c",
     "damaged/c.tlog": frame(MAX_TIME + 1, 3) + frame(4000, 3) + b"\x0b\0" + bytes(11 + 4) + frame(5000, 3),
-    "backward/a.tlog": b"".join(frame(time, 1) for time in [50, 10, 20, 50, 60, 59]),
+    "backward/a.tlog": b"".join(frame(time, 1) for time in [50, 10, 20, 50, 60, 59, 30, 40, 60]),
     "backward/b.tlog": frame(5, 2),
     "no_logs/notes.txt": b"This isn't a log.\n",
 }
