@@ -2,9 +2,9 @@
 """Compares the built program with a plain parser and a plain sampler, on random and damaged logs."""
 import os
 import random
-import re
 import subprocess
 from datetime import datetime, timedelta
+from itertools import product
 from pathlib import Path
 
 from decay import highest
@@ -26,23 +26,49 @@ def split(data):
     return frames, at
 
 
+def damage(time, last, next_two):
+    """Says what's wrong with a frame, if anything is. One that's too short has None for its time."""
+    if time is None:
+        return "is too short to hold a record"
+    if time > MAX_TIME:
+        return "is dated after the year 9999"
+    if time < last:
+        return "goes back in time"
+    if len(next_two) == 2 and None not in next_two and max(next_two) < time and min(next_two) >= last:
+        return "jumps ahead in time"
+
+
+def skipped(faults):
+    if len(faults) == 1:
+        return f"skipped a frame that {faults[0]}"
+    return f"skipped {len(faults)} damaged frames, starting with one that {faults[0]}"
+
+
+def cut_off(rest):
+    if len(rest) == 1:
+        return "the file ends in the middle of a frame's length"
+    left = "1 byte" if len(rest) == 3 else f"{len(rest) - 2:,} bytes"
+    return f"a frame of length {int.from_bytes(rest[:2], 'little')} runs past the {left} left in the file"
+
+
 def parse(data):
-    """Returns the (time, offset, vehicle, payload) of each record, and each problem's offset."""
-    frames, rest = split(data)
+    """Returns the (time, offset, vehicle, payload) of each record, and the (offset, text) of each report."""
+    frames, end = split(data)
     times = [int.from_bytes(body[:8], "little") if len(body) >= 12 else None for _, body in frames]
-    records, problems, was_good = [], [], True
+    records, runs, was_good = [], [], True
     for number, (at, body) in enumerate(frames):
-        time, last = times[number], records[-1][0] if records else 0
-        next_two = [each for each in times[number + 1 : number + 3] if each is not None]
-        is_good = time is not None and last <= time <= MAX_TIME
-        if is_good and len(next_two) == 2 and max(next_two) < time and min(next_two) >= last:
-            is_good = False
-        if is_good:
-            records.append((time, at, int.from_bytes(body[8:12], "little"), body[12:]))
+        fault = damage(times[number], records[-1][0] if records else 0, times[number + 1 : number + 3])
+        if not fault:
+            records.append((times[number], at, int.from_bytes(body[8:12], "little"), body[12:]))
         elif was_good:
-            problems.append(at)
-        was_good = is_good
-    return records, problems + [rest] * (rest < len(data))
+            runs.append((at, [fault]))
+        else:
+            runs[-1][1].append(fault)
+        was_good = not fault
+    problems = [(at, skipped(faults)) for at, faults in runs]
+    if end < len(data):
+        problems.append((end, cut_off(data[end:])))
+    return records, problems
 
 
 def line(time, name, offset, vehicle, payload):
@@ -67,27 +93,25 @@ def random_log(rng):
 
 def run(folder, *options):
     done = subprocess.run([os.environ["PROGRAM"], folder, *options], capture_output=True, text=True)
-    places = re.findall(r"^telemetry-sample: (.*\.tlog:\d+): ", done.stderr, re.MULTILINE)
-    assert len(places) == done.stderr.count("\n"), done.stderr
-    return done.returncode, done.stdout.splitlines(), places
+    return done.returncode, done.stdout.splitlines(), done.stderr.splitlines()
 
 
 def write_logs(folder, logs):
-    """Returns the records in the order that they should be read, and the problems' places."""
+    """Returns the records in the order that they should be read, and the reports."""
     os.mkdir(folder)
-    records, places = [], []
+    records, reports = [], []
     for name, data in sorted(logs.items()):
         with open(os.path.join(folder.encode(), name), "wb") as file:
             file.write(data)
         found, problems = parse(data)
         records += [(time, name, *rest) for time, *rest in found]
-        places += [f"{escaped(name)}:{at}" for at in problems]
-    return records, places
+        reports += [f"telemetry-sample: {escaped(name)}:{at}: {text}" for at, text in problems]
+    return records, reports
 
 
-def outcome(sample, places):
+def outcome(sample, reports):
     """Returns what `run` should. Equal times go by file and offset, which is the order read."""
-    return 1 if places else 0, [line(*record) for record in sorted(sample)], places
+    return 1 if reports else 0, [line(*record) for record in sorted(sample)], reports
 
 
 HALF_LIVES = {"1s": SECOND, "1h": HOUR, "3650d": 3650 * DAY}
@@ -95,12 +119,12 @@ HALF_LIVES = {"1s": SECOND, "1h": HOUR, "3650d": 3650 * DAY}
 for case in range(150):
     rng, folder = random.Random(case), f"case-{case}"
     names = sorted(rng.sample([b"a.tlog", b"B.tlog", b"a\n.tlog", b"\xff.tlog"], rng.randint(1, 4)))
-    records, places = write_logs(folder, {name: random_log(rng) for name in names})
-    assert run(folder, "--size", "100000") == outcome(records, places), folder
+    records, reports = write_logs(folder, {name: random_log(rng) for name in names})
+    assert run(folder, "--size", "100000") == outcome(records, reports), folder
 
     half_life, smaller = rng.choice(list(HALF_LIVES)), rng.randint(1, 10)
     for size in [smaller, smaller + 1]:
-        expected = outcome(highest(records, size, HALF_LIVES[half_life], case), places)
+        expected = outcome(highest(records, size, HALF_LIVES[half_life], case), reports)
         assert run(folder, f"--size={size}", f"--half-life={half_life}", f"--seed={case}") == expected, folder
 
 # Those times are mostly far apart. Here each van's log takes several batches. An earlier log fills
@@ -119,12 +143,20 @@ for options, size, half_life, seed in [
     expected = outcome(highest(records, size, half_life, seed), [])
     assert run(f"close-{size}", *options, f"--seed={seed}") == expected, options
 
+# Random damage seldom comes close together, so try every short log of these frames. Each ends
+# cleanly, or with a frame that has all of its time but runs past the file.
+kinds = [frame(time, 7) for time in [0, 1, 2, MAX_TIME, MAX_TIME + 1]] + [b"\x0b\0" + bytes(11)]
+bodies = [b"".join(frames) for size in range(6) for frames in product(kinds, repeat=size)]
+logs = [body + ending for body in bodies for ending in [b"", frame(1, 7, b"x")[:-1]]]
+records, reports = write_logs("short", {b"%d.tlog" % number: log for number, log in enumerate(logs)})
+assert run("short", "--size", "100000") == outcome(records, reports)
+
 # Stet takes the reader's word for which logs there are, so try many of them, and odd names.
 names = [b".tlog", b".hidden.tlog", b"van.17.tlog", b"a.tlog.tlog", b"-a b.tlog", b"\xff" * 250 + b".tlog"]
 names += [b"%d.tlog" % number for number in range(1500)]
-records, places = write_logs("many", {name: frame(1, 7) + b"\0" for name in names})
+records, reports = write_logs("many", {name: frame(1, 7) + b"\0" for name in names})
 for ignored in ["tlog", "atlog", "a.tlog.gz", "a.tlogs", "b.TLOG", "below/a.tlog"]:
     path = Path("many", ignored)
     path.parent.mkdir(exist_ok=True)
     path.write_bytes(frame(1, 7))
-assert run("many", "--size", "100000") == outcome(records, places)
+assert run("many", "--size", "100000") == outcome(records, reports)
