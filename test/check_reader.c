@@ -179,6 +179,68 @@ static void test_read_that_fails(void)
     assert(close(folder) == 0 && unlink("a.tlog") == 0);
 }
 
+/* Writes 100 frames of 10,000 bytes, with a time that's far ahead in one and the rest in order. */
+static void write_with_jump(int wrong)
+{
+    FILE *file = fopen("a.tlog", "wb");
+    int i;
+
+    for (i = 0; i < 100; i++)
+        put_frame(file, i == wrong ? 1000 : i - (i > wrong), 10000 - 14);
+    fclose(file);
+}
+
+static void test_jump_wherever_a_batch_ends(void)
+{
+    int wrong;
+    size_t max_records;
+
+    for (wrong = 0; wrong < 98; wrong++) {
+        write_with_jump(wrong);
+        for (max_records = 1; max_records <= 4; max_records++) {
+            totals found = finish(tlog_open("."), max_records, 0);
+
+            assert(found.records == 99 && found.problems == 1);
+            assert(found.last_problem.fault == TLOG_JUMPS_AHEAD);
+            assert(found.last_problem.offset == wrong * 10000);
+            assert(found.last_problem.frames_skipped == 1);
+        }
+    }
+}
+
+/*
+ * The file is cut in one of the two frames after a wrong time, before it's opened or after. A frame
+ * that isn't all there doesn't count against that time, and is reported last, in its own place.
+ */
+static void test_cut_after_a_wrong_time(void)
+{
+    static const int cuts[] = {1, 2, 9, 10, 14, 9999};
+    tlog_reader *reader;
+    tlog_batch batch;
+    int frame, cut, is_open;
+
+    for (frame = 51; frame <= 52; frame++)
+        for (cut = 0; cut < 6; cut++)
+            for (is_open = 0; is_open <= 1; is_open++) {
+                const off_t size = frame * 10000 + cuts[cut];
+                const tlog_fault fault = is_open ? TLOG_SHRANK : cut == 0 ? TLOG_CUT_LENGTH : TLOG_OVERRUN;
+
+                write_with_jump(50);
+                assert(is_open || truncate("a.tlog", size) == 0);
+                reader = tlog_open(".");
+                assert(tlog_read(reader, 1, &batch) && truncate("a.tlog", size) == 0);
+
+                assert(tlog_read(reader, TLOG_MAX_BATCH, &batch));
+                assert(batch.record_count == 50 && batch.records[49].time == 1000);
+                assert(batch.problem_count == (size_t)frame - 50);
+                assert(frame == 51 || batch.problems[0].fault == TLOG_BACKWARD);
+                assert(batch.problems[frame - 51].fault == fault);
+                assert(batch.problems[frame - 51].offset == frame * 10000);
+                assert(!tlog_read(reader, 1, &batch));
+                tlog_close(reader);
+            }
+}
+
 /* Stet takes the reader's word for a file's size. Most of this file is a hole, which isn't read. */
 static void test_size_beyond_32_bits(void)
 {
@@ -225,6 +287,8 @@ int main(void)
     test_most_problems_in_a_batch();
     test_files_that_change();
     test_read_that_fails();
+    test_jump_wherever_a_batch_ends();
+    test_cut_after_a_wrong_time();
     test_size_beyond_32_bits();
     test_name_that_is_a_folder();
 
