@@ -48,6 +48,8 @@ fn complain(message: Str) {
 }
 
 fn main() -> u8 {
+  claim never uses Clock  // A time in the future is trusted.
+
   options = cli.read<Options>("telemetry-sample") catch e { return cli.report(e) }
   seed = options.seed else Random.bytes(8).load_le64(0)
   folder = grants.readable(options.folder.path())
