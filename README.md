@@ -48,6 +48,28 @@ which numbers are unsigned and little-endian. Within a file, times must not go b
 
 There's no checksum, so damage that leaves a frame looking valid isn't noticed.
 
+## Wrong times
+A frame whose time is earlier than the last record taken from its file is skipped and reported, as
+when a vehicle's clock is set back. A time in the future is trusted, unless it jumps ahead. A frame
+that would otherwise be a record *jumps ahead* if all of these are true:
+- The two frames straight after it, in the same file, both fit in the file and are long enough for a
+  record.
+- Both of their times are earlier than its time.
+- Neither of their times is earlier than the last record taken from this file, if there is one.
+
+It's skipped and reported, and doesn't count as the file's last record. The two frames after it are
+then judged like any others. So in a log that's otherwise sound, one wrong time costs one frame at
+most. testdata/flipped has a log with one bit flipped in its first time, which is reported as:
+
+    telemetry-sample: van-17.tlog:0: skipped a frame that jumps ahead in time
+
+The rule is a guess, and has limits:
+- A time that's wrongly far ahead is kept if it's in one of a file's last two frames. It may be kept
+  if more damage follows it, as when several wrong times come in a row.
+- The frames after one that's kept are still skipped until their times catch up.
+- A good frame is blamed if the two after it are wrongly early, but not earlier than the record
+  before it, or there's none. That can happen when a clock is set back just after a log begins.
+
 ## How it samples
 A record's priority is the number of half-lives from the landmark to its time, plus a random term
 called its luck. That's a logarithm to base 2, and it's stored with 24 bits after the point. When a
@@ -75,7 +97,8 @@ moves up to it. It moves by a whole number of half-lives, so nothing has to be r
 
 These proofs stop at the sample's methods, the sort and the loop that asks for batches. They say
 nothing about the C code, about that loop handing each batch on, or about the few lines of
-src/main.stet that join those parts.
+src/main.stet that join those parts. The compiler also checks that the Stet code never reads the
+clock.
 
 ## What's checked as it runs
 If one of the reader's answers fails a check, the program stops with 101 and prints no sample. A test
@@ -95,6 +118,9 @@ program with a reader that tries to, and sees each attempt denied.
   see only what it returns, and not what it reads. It's run under memory sanitizers, compared with a
   separate parser on random, damaged logs, and run on logs that grow, shrink, go or become
   unreadable meanwhile.
+- Which frames jump ahead, and that one wrong time costs one frame at most, since the C reader
+  decides that. The tests try every log of up to five frames from a few kinds, each bit of each time
+  in a longer one, and a wrong time on either side of a batch's end.
 - That true answers from the reader pass the checks on their offsets and sizes.
 - That the command offers every record to the sample once, prints every report, and prints what the
   sample holds. For a given seed, a separate sampler works out which records have the highest
