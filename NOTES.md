@@ -10,8 +10,9 @@
 5. Moving the landmark subtracts the same integer from every priority, so no two records change
    order, whether they were read before the move or after it.
 6. Recent records are favored, and the sample is printed oldest first.
-7. The reader can read nothing outside the log folder but the system's programs and libraries, which
-   README.md has to say, and nothing is ever changed.
+7. The reader can read none of my files outside the log folder, unless I keep them among the
+   system's, and nothing is ever changed. It may read the system's programs and libraries, so long
+   as README.md says so.
 8. In a log that's otherwise sound and in order, one wrong time costs one frame at most, and a log
    with nothing wrong loses none.
 9. The sample never depends on this machine's clock.
@@ -23,8 +24,8 @@
   both are held when a higher one comes, either may go.
 - A frame that runs past its file ends that file, since nothing marks where the next frame starts.
   The records before it still count, and so do the other files.
-- A time that goes backward is damage, even when a vehicle's clock was set back. A time in the future
-  is trusted, unless it jumps ahead as README.md defines it.
+- A time that goes backward is damage, even when a vehicle's clock was set back. A time in the
+  future is trusted, unless it jumps ahead as README.md defines it.
 - A frame that's too short for a record, is dated after 9999, goes back in time or jumps ahead is
   stepped over, and its fault is the first of those that applies. Several in a row are one report,
   with their count and the first one's place and fault.
