@@ -2,25 +2,31 @@
 
 ## Rules that must always hold
 1. A frame that runs past the end of its file is reported, and never read, not even for its time.
-2. Every frame is either offered to the sample exactly once or covered by a report, wherever a batch
-   or a file ends.
+2. Every frame is offered once to one sample, or isn't chosen, or is covered by a report, wherever a
+   batch or a file ends.
 3. The record times that the reader returns from one file never go backward.
-4. The sample never holds more records than its size, and it holds those with the highest
-   priorities seen so far.
-5. Moving the landmark subtracts the same integer from every priority, so no two records change
-   order, whether they were read before the move or after it.
-6. Recent records are favored, and the sample is printed oldest first.
+4. No sample holds more than its size, and each holds the highest priorities among the chosen
+   records that belong to it, and nothing else.
+5. Moving a sample's landmark subtracts the same integer from every priority in it, so no two
+   records change order, whether they were read before the move or after it.
+6. Recent records are favored, and each sample is printed oldest first.
 7. The reader can read none of my files outside the log folder, unless I keep them among the
    system's, and nothing is ever changed. It may read the system's programs and libraries, so long
    as README.md says so.
 8. In a log that's otherwise sound and in order, one wrong time costs one frame at most, and a log
    with nothing wrong loses none.
 9. The sample never depends on this machine's clock.
+10. With the same logs, half-life and seed, `--vehicle`, `--from`, `--until` and `--per-vehicle` never
+    change which of two records has the higher priority. So, exact ties aside, narrowing the choice
+    never loses a row that's still chosen, and a vehicle's rows under `--per-vehicle` are just those
+    that naming it alone gives.
+11. Those options change nothing about damage. Every log is read to its end, and the reports and the
+    exit code are those of a run without them.
 
 ## Other rules
 - Files are read in the byte order of their names, and may overlap in time. Records with the same
   time are printed in the order that they were read.
-- If two priorities tie for the last place in the sample, the record that's already held stays. If
+- If two priorities tie for the last place in a sample, the record that's already held stays. If
   both are held when a higher one comes, either may go.
 - A frame that runs past its file ends that file, since nothing marks where the next frame starts.
   The records before it still count, and so do the other files.
@@ -40,3 +46,8 @@
   path with a line break in it is reported as "Permission denied", but a link to that folder works.
 - The limits on the half-life, which the spec doesn't give, keep priorities within 64 bits. Any part
   of a millisecond in it is dropped.
+- If an option other than `--vehicle` is given twice, the last value is used, and only it is checked.
+- A vehicle number is written in decimal digits, and leading zeros are ignored. The `T` and `Z` in a
+  time have to be capitals.
+- `--until 1970-01-01` with no `--from` isn't a bad option, though it can choose nothing.
+- The lines that say nothing was chosen come before the rows. `--per-vehicle` alone never causes one.
