@@ -1,9 +1,10 @@
-// telemetry-sample [--size N] [--half-life TIME] [--seed N] FOLDER
+// telemetry-sample [OPTIONS] FOLDER
 import cli
 import grants
 import io
 import random
 import system
+import ./choice { Choice }
 import ./priority { HalfLife }
 import ./report { Sourced }
 import ./sample { Candidate, Capacity, Sample }
@@ -17,20 +18,33 @@ data Options {
   size: Capacity = 20,               // keep this many records
   half_life: HalfLifeOption = 168h,  // a record this much older is half as likely to be drawn
   seed: u64?,                        // draw the same sample each time
+  vehicles: List<u32>,               // choose this vehicle's records
 }
 
 Options is cli.Cli {
-  folder as "FOLDER", size as "-n --size N", half_life as "--half-life TIME", seed as "--seed N"
+  folder as "FOLDER",
+  size as "-n --size N",
+  half_life as "--half-life TIME",
+  seed as "--seed N",
+  vehicles as "--vehicle N"
 }
 
 data Drawn { records: List<Sourced>, had_problems: Bool }
 
-// Offers every record in the folder to a sample, and reports each problem as it's found.
-fn draw(folder: grants.Readable, size: Capacity, half_life: HalfLife, seed: u64) -> Drawn {
+// Offers every chosen record in the folder to a sample, and reports each problem as it's found.
+fn draw(
+  folder: grants.Readable,
+  choice: Choice,
+  size: Capacity,
+  half_life: HalfLife,
+  seed: u64,
+) -> Drawn {
   var kept = Sample.new<Sourced>(size, half_life), rng = random.new(seed), had_problems = false
   telemetry.each_batch(folder, telemetry.max_batch_size, batch => {
     for record in batch.records {
+      // Every record draws its luck, chosen or not, so that the choice changes no priority.
       luck = priority.luck(rng.next())
+      if not choice.includes(record) { continue }
       kept.offer(Candidate { time: record.time, luck, item: Sourced { file: batch.file, record } })
     }
 
@@ -53,7 +67,8 @@ fn main() -> u8 {
   options = cli.read<Options>("telemetry-sample") catch e { return cli.report(e) }
   seed = options.seed else Random.bytes(8).load_le64(0)
   folder = grants.readable(options.folder.path())
-  drawn = draw(folder, options.size, options.half_life.ms(), seed) catch e {
+  choice = Choice { vehicles: Set.of(options.vehicles) }
+  drawn = draw(folder, choice, options.size, options.half_life.ms(), seed) catch e {
     complain("{options.folder.text()}: {e.message}")
     return 2
   }

@@ -61,3 +61,16 @@ test "the options' limits are accepted" {
   Env.arguments = ["testdata/clean", option]
   expect main() == 0 and Stdout.out.lines().size == 5
 }
+
+test "a bad vehicle number is refused by name, before any log is read" {
+  number = each("-1", "4294967296", "", "van-17", "17,42", "1.5")
+  Env.arguments = ["testdata/damaged", "--vehicle={number}", "--vehicle=1"]
+  expect main() == 2 and Stdout.out == ""
+  expect Log.lines.size == 1 and Log.lines[0].starts_with("telemetry-sample: --vehicle ")
+}
+
+test "the highest vehicle number can be chosen, with or without leading zeros" {
+  Env.arguments = ["testdata/clean", "--vehicle", each("4294967295", "004294967295")]
+  expect main() == 0 and Log.lines == []
+  expect Stdout.out.lines().map(line => line.split('\t').get(2)) == ["c.tlog:0"]
+}

@@ -1,0 +1,42 @@
+#!/usr/bin/env python3
+"""The owner's examples of choosing records, with the exact output."""
+import os
+import subprocess
+import tempfile
+from datetime import datetime
+from pathlib import Path
+
+from tlog import frame
+
+
+def at(when):
+    """Takes a day in February 2022 and a time, as in "16T01:10"."""
+    return round(datetime.fromisoformat(f"2022-02-{when}+00:00").timestamp() * 1000)
+
+
+def log(*records):
+    """Takes the time and the vehicle of each frame. Each frame is 17 bytes."""
+    return b"".join(frame(*record, b"n=%d" % number) for number, record in enumerate(records))
+
+
+def row(when, vehicle, file, number):
+    return f"2022-02-{when}:00.000Z\t{vehicle}\t{file}.tlog:{17 * number}\tn={number}"
+
+
+def check(options, logs, rows, messages=(), code=0):
+    with tempfile.TemporaryDirectory(dir=".") as folder:
+        for name, data in logs.items():
+            Path(folder, f"{name}.tlog").write_bytes(data)
+        done = subprocess.run([os.environ["PROGRAM"], *options.split(), folder], capture_output=True, text=True)
+    output = "".join(f"{each}\n" for each in rows)
+    errors = "".join(f"telemetry-sample: {each}\n" for each in messages)
+    assert (done.returncode, done.stdout, done.stderr) == (code, output, errors), done
+
+
+# A record has the luck that it would have had if every record were chosen.
+times = "16T01:10 16T01:20 16T02:00 16T02:30 16T06:30 16T06:40 16T10:40 16T12:00 17T00:40 17T01:50"
+check(
+    "--vehicle 17 -n 2 --seed 7",
+    {"a": log(*zip(map(at, times.split()), [42, 17] * 5))},
+    [row("16T02:30", 17, "a", 3), row("16T06:40", 17, "a", 5)],
+)
