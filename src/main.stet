@@ -9,16 +9,20 @@ import ./priority { HalfLife }
 import ./report { Sourced }
 import ./sample { Candidate, Capacity, Sample }
 import ./telemetry
+import ./when { When }
 
 type HalfLifeOption = Duration where 1s <= it <= 87_600h, "has to be from 1s to 3650d"
 
 // Prints a random sample of the records in a folder of .tlog files, favoring recent ones.
+// WHEN is in UTC: 2026-11-18, 2026-11-18T09:50Z, 2026-11-18T09:50:38Z or 2026-11-18T09:50:38.523Z.
 data Options {
   folder: cli.File,
   size: Capacity = 20,               // keep this many records
   half_life: HalfLifeOption = 168h,  // a record this much older is half as likely to be drawn
   seed: u64?,                        // draw the same sample each time
   vehicles: List<u32>,               // choose this vehicle's records
+  from: When?,                       // choose records at or after this time
+  until: When?,                      // choose records before this time
 }
 
 Options is cli.Cli {
@@ -26,7 +30,9 @@ Options is cli.Cli {
   size as "-n --size N",
   half_life as "--half-life TIME",
   seed as "--seed N",
-  vehicles as "--vehicle N"
+  vehicles as "--vehicle N",
+  from as "--from WHEN",
+  until as "--until WHEN"
 }
 
 data Drawn { records: List<Sourced>, had_problems: Bool }
@@ -65,9 +71,18 @@ fn main() -> u8 {
   claim never uses Clock  // A time in the future is trusted.
 
   options = cli.read<Options>("telemetry-sample") catch e { return cli.report(e) }
+  choice = Choice {
+    vehicles: Set.of(options.vehicles),
+    from: options.from?.time,
+    until: options.until?.time,
+  }
+
+  if choice.from is some(from) and choice.until is some(until) and from >= until {
+    return cli.report(cli.invalid("telemetry-sample", "--from has to be before --until"))
+  }
+
   seed = options.seed else Random.bytes(8).load_le64(0)
   folder = grants.readable(options.folder.path())
-  choice = Choice { vehicles: Set.of(options.vehicles) }
   drawn = draw(folder, choice, options.size, options.half_life.ms(), seed) catch e {
     complain("{options.folder.text()}: {e.message}")
     return 2

@@ -74,3 +74,26 @@ test "the highest vehicle number can be chosen, with or without leading zeros" {
   expect main() == 0 and Log.lines == []
   expect Stdout.out.lines().map(line => line.split('\t').get(2)) == ["c.tlog:0"]
 }
+
+test "a bad time is refused by name, before any log is read" {
+  option = each("--from", "--until")
+  Env.arguments = [
+    "testdata/damaged",
+    option,
+    each("2022-02-29", "2022-02-16T00:00:60Z", "today", ""),
+  ]
+  expect main() == 2 and Stdout.out == ""
+  expect Log.lines.size == 1 and Log.lines[0].starts_with("telemetry-sample: {option} ")
+}
+
+test "--from has to be before --until" {
+  until = each("2022-02-16T00:00Z", "2022-02-15T23:59:59.999Z")
+  Env.arguments = ["testdata/damaged", "--from", "2022-02-16", "--until", until]
+  expect main() == 2 and Stdout.out == ""
+  expect Log.lines == ["telemetry-sample: --from has to be before --until (see --help)"]
+}
+
+test "the last time that a log can hold can be chosen" {
+  Env.arguments = ["testdata/clean", "--from", "9999-12-31T23:59:59.999Z"]
+  expect main() == 0 and Stdout.out == "9999-12-31T23:59:59.999Z\t2\tc.tlog:19\tlast\n"
+}

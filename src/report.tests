@@ -1,3 +1,5 @@
+import ./when { When }
+
 fn sourced(file: Str, offset: Size, at: u32) -> Sourced {
   Sourced {
     file: file.bytes,
@@ -19,6 +21,11 @@ test "a line always has four fields, and nothing unprintable" (sourced: Sourced)
   line = record_line(sourced).strip_suffix("\n") else panic("the line isn't ended")
   expect line.split('\t').count() == 4
   expect line.bytes.all(byte => byte is '\t' | ' '..='~')
+}
+
+test "a printed time can be pasted in" (sourced: Sourced) {
+  (printed, _) = record_line(sourced).cut('\t')
+  expect When.read(printed)?.time == sourced.record.time
 }
 
 fn message(fault: Fault) -> Text { problem_message("a\n.tlog", Problem { offset: 5, fault }) }

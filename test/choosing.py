@@ -40,3 +40,11 @@ check(
     {"a": log(*zip(map(at, times.split()), [42, 17] * 5))},
     [row("16T02:30", 17, "a", 3), row("16T06:40", 17, "a", 5)],
 )
+
+# A record at the time of --from is chosen, and one at the time of --until isn't.
+times = "16T01:10 16T01:20 16T06:30 16T06:30:00.001 16T06:40"
+check(
+    "--from 2022-02-16T01:20Z --until 2022-02-16T06:30:00.001Z",
+    {"a": log(*((at(time), 17) for time in times.split())), "b": log((at("16T02:00"), 42))},
+    [row("16T01:20", 17, "a", 1), row("16T02:00", 42, "b", 0), row("16T06:30", 17, "a", 2)],
+)
