@@ -5,9 +5,10 @@ import io
 import random
 import system
 import ./choice { Choice }
-import ./priority { HalfLife }
+import ./priority
 import ./report { Sourced }
-import ./sample { Candidate, Capacity, Sample }
+import ./sample { Capacity }
+import ./samples { Plan, Samples }
 import ./telemetry
 import ./when { When }
 
@@ -23,6 +24,7 @@ data Options {
   vehicles: List<u32>,               // choose this vehicle's records
   from: When?,                       // choose records at or after this time
   until: When?,                      // choose records before this time
+  per_vehicle: Bool,                 // keep a sample of that size for each vehicle
 }
 
 Options is cli.Cli {
@@ -38,20 +40,13 @@ Options is cli.Cli {
 data Drawn { records: List<Sourced>, had_problems: Bool }
 
 // Offers every chosen record in the folder to a sample, and reports each problem as it's found.
-fn draw(
-  folder: grants.Readable,
-  choice: Choice,
-  size: Capacity,
-  half_life: HalfLife,
-  seed: u64,
-) -> Drawn {
-  var kept = Sample.new<Sourced>(size, half_life), rng = random.new(seed), had_problems = false
+fn draw(folder: grants.Readable, plan: Plan, seed: u64) -> Drawn {
+  var kept = Samples.new(plan), rng = random.new(seed), had_problems = false
   telemetry.each_batch(folder, telemetry.max_batch_size, batch => {
     for record in batch.records {
       // Every record draws its luck, chosen or not, so that the choice changes no priority.
       luck = priority.luck(rng.next())
-      if not choice.includes(record) { continue }
-      kept.offer(Candidate { time: record.time, luck, item: Sourced { file: batch.file, record } })
+      kept.add(Sourced { file: batch.file, record }, luck)
     }
 
     for problem in batch.problems {
@@ -60,7 +55,7 @@ fn draw(
     }
   })
 
-  Drawn { records: report.oldest_first(kept.items()), had_problems }
+  Drawn { records: kept.rows(), had_problems }
 }
 
 fn complain(message: Str) {
@@ -81,9 +76,16 @@ fn main() -> u8 {
     return cli.report(cli.invalid("telemetry-sample", "--from has to be before --until"))
   }
 
+  plan = Plan {
+    choice,
+    is_per_vehicle: options.per_vehicle,
+    size: options.size,
+    half_life: options.half_life.ms(),
+  }
+
   seed = options.seed else Random.bytes(8).load_le64(0)
   folder = grants.readable(options.folder.path())
-  drawn = draw(folder, choice, options.size, options.half_life.ms(), seed) catch e {
+  drawn = draw(folder, plan, seed) catch e {
     complain("{options.folder.text()}: {e.message}")
     return 2
   }

@@ -97,3 +97,23 @@ test "the last time that a log can hold can be chosen" {
   Env.arguments = ["testdata/clean", "--from", "9999-12-31T23:59:59.999Z"]
   expect main() == 0 and Stdout.out == "9999-12-31T23:59:59.999Z\t2\tc.tlog:19\tlast\n"
 }
+
+fn fleet_rows(seed: u64, options: Str) -> List<Text> {
+  Stdout.out.clear()
+  Env.arguments = "testdata/fleet --seed {seed} {options}".words().map(word => "{word}")
+  expect main() == 0
+  Stdout.out.lines().map(line => line.utf8_lossy())
+}
+
+test "a vehicle's rows under --per-vehicle are those that naming it alone gives" (seed: u64) {
+  alone = [17, 42].flat_map(vehicle => fleet_rows(seed, "--vehicle {vehicle}"))
+  expect alone.size == 40 and fleet_rows(seed, "--per-vehicle") == alone
+}
+
+test "narrowing the choice loses no row that's still chosen" (seed: u64) {
+  narrow = fleet_rows(seed, "--vehicle 42 --from 2026-12-01 --until 2026-12-25")
+  expect narrow.size == 20
+  for row in fleet_rows(seed, "") {
+    if row.contains("\t42\t") and "2026-12-01" <= row < "2026-12-25" { expect narrow.has(row) }
+  }
+}

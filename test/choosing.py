@@ -1,5 +1,5 @@
 #!/usr/bin/env python3
-"""The owner's examples of choosing records, with the exact output."""
+"""The owner's examples of choosing records and of a sample for each vehicle, with the exact output."""
 import os
 import subprocess
 import tempfile
@@ -7,6 +7,8 @@ from datetime import datetime
 from pathlib import Path
 
 from tlog import frame
+
+FAR = 2**41  # This is nearly 70 years.
 
 
 def at(when):
@@ -47,4 +49,32 @@ check(
     "--from 2022-02-16T01:20Z --until 2022-02-16T06:30:00.001Z",
     {"a": log(*((at(time), 17) for time in times.split())), "b": log((at("16T02:00"), 42))},
     [row("16T01:20", 17, "a", 1), row("16T02:00", 42, "b", 0), row("16T06:30", 17, "a", 2)],
+)
+
+# A vehicle's sample is from all the files, and one whose clock is ahead pushes out no other's rows.
+check(
+    "--per-vehicle -n 2 --half-life 1s",
+    {
+        "a": log((at("16T01:10"), 100), (at("16T02:00"), 17), (at("16T06:30"), 17), (at("17T00:40"), 17)),
+        "b": log((at("16T01:20"), 9), (at("16T10:40"), 17)),
+        "c": log((at("16T01:10") + FAR, 42), (at("16T01:20") + FAR, 42), (at("16T02:00") + FAR, 42)),
+    },
+    [
+        row("16T01:20", 9, "b", 0),
+        row("16T10:40", 17, "b", 1),
+        row("17T00:40", 17, "a", 3),
+        "2091-10-23T17:07:35.552Z\t42\tc.tlog:17\tn=1",
+        "2091-10-23T17:47:35.552Z\t42\tc.tlog:34\tn=2",
+        row("16T01:10", 100, "a", 0),
+    ],
+)
+
+# A frame goes back in time, though the record that it's earlier than isn't chosen.
+times = "16T01:10 16T01:20 16T10:40 16T02:00 16T12:00 17T00:40"
+check(
+    "--per-vehicle --vehicle 17 --until 2022-02-16T06:30:00Z",
+    {"a": log(*zip(map(at, times.split()), [17, 17, 42, 17, 42, 17]))},
+    [row("16T01:10", 17, "a", 0), row("16T01:20", 17, "a", 1)],
+    ["a.tlog:51: skipped a frame that goes back in time"],
+    code=1,
 )
