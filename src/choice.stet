@@ -10,3 +10,6 @@ pub fn Choice.includes(self, record: Record) -> Bool {
   if @until is some(until) and record.time >= until { return false }
   @vehicles.is_empty() or @vehicles.has(record.vehicle)
 }
+
+// Something that was asked for, and has no chosen record.
+pub type Miss = vehicle(u32) | period

@@ -40,6 +40,7 @@ Options is cli.Cli {
 data Drawn { records: List<Sourced>, had_problems: Bool }
 
 // Offers every chosen record in the folder to a sample, and reports each problem as it's found.
+// Then it says which of the choices matched nothing.
 fn draw(folder: grants.Readable, plan: Plan, seed: u64) -> Drawn {
   var kept = Samples.new(plan), rng = random.new(seed), had_problems = false
   telemetry.each_batch(folder, telemetry.max_batch_size, batch => {
@@ -55,6 +56,7 @@ fn draw(folder: grants.Readable, plan: Plan, seed: u64) -> Drawn {
     }
   })
 
+  for miss in kept.misses() { complain(report.miss_message(miss)) }
   Drawn { records: kept.rows(), had_problems }
 }
 

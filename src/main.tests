@@ -117,3 +117,17 @@ test "narrowing the choice loses no row that's still chosen" (seed: u64) {
     if row.contains("\t42\t") and "2026-12-01" <= row < "2026-12-25" { expect narrow.has(row) }
   }
 }
+
+test "vehicles with no chosen record are named once each, in order, after the damage reports" {
+  Env.arguments = ["testdata/damaged", "--from=1970-01-01T00:00:02Z"]
+  for vehicle in [100, 9, 2, 100, 1] { Env.arguments.push("--vehicle={vehicle}") }
+  expect main() == 1 and Stdout.out == "1970-01-01T00:00:03.000Z\t2\tb.tlog:0\t\n"
+  expect Log.lines[4..]
+    == [1, 9, 100].map(vehicle => "telemetry-sample: no records chosen for vehicle {vehicle}")
+}
+
+test "a vehicle whose chosen records weren't drawn isn't said to have none" {
+  Env.arguments = ["testdata/clean", "--vehicle=1", "--vehicle=2", "--size=1"]
+  expect main() == 0 and Log.lines == []
+  expect Stdout.out == "9999-12-31T23:59:59.999Z\t2\tc.tlog:19\tlast\n"
+}

@@ -1,6 +1,7 @@
 // What the command prints. Whatever comes from a log is escaped, so that it can't break a line or
 // control the terminal.
 import time
+import ./choice { Miss }
 import ./telemetry { Damage, Fault, Problem, Record }
 
 // A record, and the name of the file that it's from.
@@ -35,6 +36,13 @@ pub fn record_line(sourced: Sourced) -> Text {
 
 pub fn problem_message(file: [u8], problem: Problem) -> Text {
   "{place(file, problem.offset)}: {fault_message(problem.fault)}"
+}
+
+pub fn miss_message(miss: Miss) -> Text {
+  match miss {
+    :vehicle(number) => "no records chosen for vehicle {number}"
+    :period => "no records chosen"
+  }
 }
 
 fn place(file: [u8], offset: Size) -> Text { "{escaped(file)}:{offset}" }

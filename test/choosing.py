@@ -78,3 +78,22 @@ check(
     ["a.tlog:51: skipped a frame that goes back in time"],
     code=1,
 )
+
+# Vehicles are chosen by number and not by file name, and one with no chosen record is named.
+times = "16T01:10 16T01:20 16T02:00 16T02:30 16T12:00 17T00:40"
+check(
+    "--vehicle 42 --vehicle 71 --vehicle 0 --vehicle 42 --until 2022-02-17 -n 3 --half-life 1s",
+    {
+        "van-17": log(*zip(map(at, times.split()), [42, 0, 42, 42, 17, 42])),
+        "van-42": log((at("16T10:40"), 17), (at("16T01:10") + FAR, 0)),
+    },
+    [row("16T01:20", 0, "van-17", 1), row("16T02:00", 42, "van-17", 2), row("16T02:30", 42, "van-17", 3)],
+    ["no records chosen for vehicle 71"],
+)
+
+logs = {"a": log((at("16T01:10"), 17), (at("16T01:20"), 17))}
+check("--per-vehicle --from 2022-02-16T01:20:00.001Z", logs, [], ["no records chosen"])
+
+# With no records at all, there's a line only if a time or a vehicle was given.
+check("--per-vehicle", {"a": b""}, [])
+check("--until 1970-01-01", {"a": b""}, [], ["no records chosen"])
