@@ -29,10 +29,11 @@ def log_priority(time, half_life, word):
     return Fraction(time, half_life) - Fraction(math.log2(-math.log(uniform)))
 
 
-def highest(records, size, half_life, seed):
-    """Takes tuples that start with a time, in the order read, and returns the sample of them."""
+def highest(records, size, half_life, seed, belongs=lambda record: True):
+    """Takes tuples that start with a time, in the order read, and returns the sample of those that belong."""
     words = random_words(seed)
     ranked = sorted(((log_priority(each[0], half_life, next(words)), each) for each in records), reverse=True)
+    ranked = [(priority, record) for priority, record in ranked if belongs(record)]
 
     # The program rounds a priority's two terms down to 24 bits, so it could settle a closer contest
     # either way. The tests' seeds are fixed, and none of them has one.

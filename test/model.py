@@ -71,17 +71,20 @@ def parse(data):
     return records, problems
 
 
+def when(time):
+    return (datetime(1970, 1, 1) + timedelta(milliseconds=time)).isoformat(timespec="milliseconds") + "Z"
+
+
 def line(time, name, offset, vehicle, payload):
-    when = (datetime(1970, 1, 1) + timedelta(milliseconds=time)).isoformat(timespec="milliseconds")
-    return f"{when}Z\t{vehicle}\t{escaped(name)}:{offset}\t{escaped(payload)}"
+    return f"{when(time)}\t{vehicle}\t{escaped(name)}:{offset}\t{escaped(payload)}"
 
 
-def random_log(rng):
+def random_log(rng, vehicles=None):
     data, time = bytearray(), rng.choice([0, 20_000 * DAY, MAX_TIME - 100 * DAY])
     for _ in range(rng.choices([0, 1, 5, 40, 9000], weights=[2, 2, 10, 10, 1])[0]):
         time += rng.choice([0, 1, 1000, DAY])
         size = 65535 - 12 if rng.random() < 0.001 else rng.randrange(20)
-        data += frame(time, rng.getrandbits(32), rng.randbytes(size))
+        data += frame(time, rng.choice(vehicles) if vehicles else rng.getrandbits(32), rng.randbytes(size))
     for _ in range(rng.choice([0, 0, 1, 3])):
         at = rng.randrange(len(data) + 1)
         removed, added = rng.choice(
@@ -114,6 +117,23 @@ def outcome(sample, reports):
     return 1 if reports else 0, [line(*record) for record in sorted(sample)], reports
 
 
+def chosen_outcome(records, reports, size, half_life, seed, named, start, end, per_vehicle):
+    """Returns what `run` should with the options that choose. A time that isn't given is None."""
+
+    def is_chosen(record):
+        time, vehicle = record[0], record[3]
+        return (not named or vehicle in named) and (start is None or time >= start) and (end is None or time < end)
+
+    found = sorted({record[3] for record in records if is_chosen(record)})
+    rows = []
+    for group in [[vehicle] for vehicle in found] if per_vehicle else [found]:
+        rows += sorted(highest(records, size, half_life, seed, lambda each: is_chosen(each) and each[3] in group))
+    notes = [f"no records chosen for vehicle {vehicle}" for vehicle in sorted(set(named) - set(found))]
+    if not named and (start, end) != (None, None) and not found:
+        notes = ["no records chosen"]
+    return 1 if reports else 0, [line(*row) for row in rows], reports + [f"telemetry-sample: {note}" for note in notes]
+
+
 HALF_LIVES = {"1s": SECOND, "1h": HOUR, "3650d": 3650 * DAY}
 
 for case in range(150):
@@ -126,6 +146,24 @@ for case in range(150):
     for size in [smaller, smaller + 1]:
         expected = outcome(highest(records, size, HALF_LIVES[half_life], case), reports)
         assert run(folder, f"--size={size}", f"--half-life={half_life}", f"--seed={case}") == expected, folder
+
+# Try every combination of the options that choose, on logs that share a few vehicles. The times
+# that are given are those of records, or a millisecond from them.
+FLEET = [0, 9, 17, 100, 2**32 - 1]
+for case in range(30):
+    rng, folder = random.Random(case), f"fleet-{case}"
+    records, reports = write_logs(folder, {name: random_log(rng, FLEET) for name in [b"9.tlog", b"17.tlog"]})
+    edges = sorted({record[0] + step for record in records for step in [-1, 0, 1]} - {-1, MAX_TIME + 1} | {0, 1})
+    for has_names, has_start, has_end, per_vehicle in product([False, True], repeat=4):
+        size, half_life = rng.choice([1, 2, 5, 100_000]), rng.choice(list(HALF_LIVES))
+        named = rng.choices([*FLEET, 8, 71], k=rng.randint(1, 4)) if has_names else []
+        start, end = sorted(rng.sample(edges, 2))
+        options = [f"--vehicle={vehicle}" for vehicle in named] + ["--per-vehicle"] * per_vehicle
+        options += [f"--from={when(start)}"] * has_start + [f"--until={when(end)}"] * has_end
+        options += [f"--size={size}", f"--half-life={half_life}", f"--seed={case}"]
+        period = start if has_start else None, end if has_end else None
+        expected = chosen_outcome(records, reports, size, HALF_LIVES[half_life], case, named, *period, per_vehicle)
+        assert run(folder, *options) == expected, (folder, options)
 
 # Those times are mostly far apart. Here each van's log takes several batches. An earlier log fills
 # the sample, and is dated so that with a short half-life the landmark moves five seconds before the

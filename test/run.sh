@@ -60,3 +60,6 @@ diff /dev/null err
 
 expect_exit 0 "$PROGRAM" --help
 expect_text out usage
+for option in '--vehicle N' '--from WHEN' '--until WHEN' --per-vehicle 2026-11-18T09:50Z; do
+  expect_text out "$option"
+done

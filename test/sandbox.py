@@ -12,8 +12,8 @@ home = Path("home").resolve()
 logs = home / "logs"
 CHANGES = "write empty truncate chmod touch create mkdir link symlink rename remove".split()
 
-# "logs-old" starts like the log folder's name, and "5", "7d" and "2026" are the options' values.
-folders = [home, *(home / name for name in ["logs-old", "5", "7d", "2026"])]
+# "logs-old" starts like the log folder's name, and the other names are the options' values.
+folders = [home, *(home / name for name in ["logs-old", "5", "7d", "2026", "7", "1970-01-01"])]
 for folder in [*folders, logs]:
     folder.mkdir()
     (folder / "private").write_text("mine")
@@ -49,6 +49,8 @@ for arguments in [
     ["logs", "--size", "5", "--half-life", "7d", "--seed", "2026"],
     ["--size", "5", "--half-life", "7d", "--seed", "2026", "logs"],
     ["-n", "5", "--seed=2026", "--", "logs"],
+    ["--vehicle", "7", "--from", "1970-01-01", "--per-vehicle", "logs"],
+    ["--per-vehicle", "logs", "--vehicle", "7"],
 ]:
     done = subprocess.run([program, *arguments], cwd=home, capture_output=True, text=True)
     assert done.stderr.splitlines() == expected, (arguments, set(done.stderr.splitlines()) - set(expected))
