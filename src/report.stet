@@ -12,8 +12,8 @@ pub spec fn is_read_before(a: Sourced, b: Sourced) -> Bool {
   a.file < b.file or (a.file == b.file and a.record.offset < b.record.offset)
 }
 
-pub fn oldest_first(records: [Sourced]) -> List<Sourced> {
-  claim is_permutation(result, records)
+pub fn oldest_first(take records: List<Sourced>) -> List<Sourced> {
+  claim is_permutation(result, old records)
   claim every i in 1..result.size { result[i - 1].record.time <= result[i].record.time }
 
   // Records with the same time come in the order that they were read.
@@ -25,7 +25,8 @@ pub fn oldest_first(records: [Sourced]) -> List<Sourced> {
     }
   }
 
-  records.sorted_by(it => (it.record.time, it.file[..], it.record.offset))
+  records.sort_by(it => (it.record.time, it.file[..], it.record.offset))
+  records
 }
 
 pub fn record_line(sourced: Sourced) -> Text {

@@ -140,6 +140,8 @@ fn Sample.move_landmark<T>(edit self, to: Landmark) {
   @rescaled = proof_only(@rescaled + @held.size)
 }
 
+pub fn Sample.is_empty<T>(self) -> Bool { @held.is_empty() }
+
 // Returns what the sample holds, in no particular order.
 pub fn Sample.items<T: Copy>(self) -> List<T> {
   claim identical(result, candidates(@held.items()).map(candidate => candidate.item))

@@ -6,35 +6,38 @@ import ./sample { Candidate, Capacity, Sample }
 
 pub data Plan { choice: Choice, is_per_vehicle: Bool, size: Capacity, half_life: HalfLife }
 
-// The number of the sample that a vehicle's records belong to.
-fn Plan.sample_number(self, vehicle: u32) -> u32 {
-  if @is_per_vehicle { vehicle } else { 0 }
-}
-
 pub type Samples {
   plan: Plan,
-  by_number: Map<u32, Sample<Sourced>>,  // A sample is made when its first record comes.
-  unseen: Set<u32>,                      // The named vehicles that have had no chosen record.
+  combined: Sample<Sourced>,  // The one sample, which is empty if each vehicle has its own.
+  by_vehicle: Map<u32, Sample<Sourced>>,
+  unseen: Set<u32>,  // The named vehicles that have had no chosen record.
 }
 
+fn Plan.empty_sample(self) -> Sample<Sourced> { Sample.new<Sourced>(@size, @half_life) }
+
 pub fn Samples.new(take plan: Plan) -> Samples {
-  Samples { unseen: plan.choice.vehicles, plan, by_number: Map() }
+  Samples { combined: plan.empty_sample(), by_vehicle: Map(), unseen: plan.choice.vehicles, plan }
 }
 
 // Offers a record to the sample that it belongs to, if it's chosen.
 pub fn Samples.add(edit self, take sourced: Sourced, luck: Luck) {
   if not @plan.choice.includes(sourced.record) { return }
 
-  @unseen.swap_remove(sourced.record.vehicle)
-  number = @plan.sample_number(sourced.record.vehicle)
-  edit kept =
-    @by_number.get_or_insert_by(number, () => Sample.new<Sourced>(@plan.size, @plan.half_life))
-  kept.offer(Candidate { time: sourced.record.time, luck, item: sourced })
+  vehicle = sourced.record.vehicle
+  if not @unseen.is_empty() { @unseen.swap_remove(vehicle) }
+
+  candidate = Candidate { time: sourced.record.time, luck, item: sourced }
+  if @plan.is_per_vehicle {
+    @by_vehicle.get_or_insert_by(vehicle, () => @plan.empty_sample()).offer(candidate)
+  } else {
+    @combined.offer(candidate)
+  }
 }
 
 // Returns what the samples hold, in order of vehicle number, and each oldest first.
 pub fn Samples.rows(self) -> List<Sourced> {
-  @by_number.keys().sorted().flat_map(number => report.oldest_first(@by_number[number].items()))
+  if not @plan.is_per_vehicle { return report.oldest_first(@combined.items()) }
+  @by_vehicle.keys().sorted().flat_map(vehicle => report.oldest_first(@by_vehicle[vehicle].items()))
 }
 
 pub fn Samples.misses(self) -> List<Miss> {
@@ -44,5 +47,5 @@ pub fn Samples.misses(self) -> List<Miss> {
   }
 
   has_period = choice.from is not none or choice.until is not none
-  if has_period and @by_number.is_empty() { [:period] } else { [] }
+  if has_period and @combined.is_empty() and @by_vehicle.is_empty() { [:period] } else { [] }
 }
