@@ -11,11 +11,11 @@ pub data Candidate<T> { time: Time, luck: Luck, item: T }
 type Entry<T> { priority: Int, candidate: Candidate<T> }
 
 pub type Sample<T> {
-  capacity: Capacity,
-  half_life: HalfLife,
+  pub readonly capacity: Capacity,
+  pub readonly half_life: HalfLife,
   landmark: Landmark,
   held: Heap<Entry<T>>,  // The lowest priority comes first, as the next to be replaced.
-  offered: ProofOnly<List<Candidate<T>>>,
+  pub readonly offered: ProofOnly<List<Candidate<T>>>,
   dropped: ProofOnly<List<Candidate<T>>>,
   rescaled: ProofOnly<Int>,  // How many times a stored priority has been changed by a move.
 }
@@ -140,11 +140,18 @@ fn Sample.move_landmark<T>(edit self, to: Landmark) {
   @rescaled = proof_only(@rescaled + @held.size)
 }
 
-pub fn Sample.is_empty<T>(self) -> Bool { @held.is_empty() }
+pub fn Sample.is_empty<T>(self) -> Bool {
+  claim result == (@offered.size == 0)
+
+  @held.is_empty()
+}
 
 // Returns what the sample holds, in no particular order.
 pub fn Sample.items<T: Copy>(self) -> List<T> {
   claim identical(result, candidates(@held.items()).map(candidate => candidate.item))
+  claim every item in result {
+    any candidate in @offered { identical(candidate.item, item) }
+  }
 
   @held.unordered().map(entry => entry.candidate.item)
 }
