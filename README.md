@@ -23,17 +23,67 @@ a backslash as `\\`.
 
 | Option | Default | Meaning |
 |-|-|-|
-| `-n N`, `--size N` | 20 | How many records to keep. |
+| `-n N`, `--size N` | 20 | How many records to keep in a sample. |
 | `--half-life TIME` | `7d` | A record this much older than another is half as likely at each draw. From `1s` to `3650d`. |
 | `--seed N` | random | With the same logs and options, the same seed gives the same sample. |
+| `--vehicle N` | any | Chooses records with this vehicle number, from 0 to 4294967295, whatever their file is called. Repeat it to choose several. |
+| `--from WHEN` | no limit | Chooses records at or after this time. |
+| `--until WHEN` | no limit | Chooses records strictly before this time, which has to be after `--from`. |
+| `--per-vehicle` | one sample | Keeps a sample for each vehicle that has a chosen record. |
 
 It exits with 0 if all went well, and with 1 if it reported damage or a file that it couldn't read,
 and sampled the rest. It exits with 2 for a bad option, or a folder that it can't open or that has no
 logs, and with 3 if the output couldn't be written. A closed pipe, as after `| head`, ends it quietly
 with 141. Try `out/telemetry-sample testdata/damaged` to see some reports.
 
-Memory depends on the sample's size, and not on the length of the logs. A run over 31 million
-records (1.3 GB) took about 11 seconds and 14 MB.
+Memory depends on how many rows are printed, and not on the length of the logs. A run over 31 million
+records (1.3 GB) took about 11 seconds and 14 MB. With `--per-vehicle`, ten million records from
+100,000 vehicles took about 12 seconds and 630 MB, for two million rows.
+
+## Choosing vehicles and days
+For five records from every van:
+
+    $ out/telemetry-sample --per-vehicle --size 5 --seed 2 testdata/fleet
+    2026-11-18T09:50:38.523Z	17	van-17.tlog:4011	speed=55 rpm=2010 coolant=94
+    2026-12-07T14:26:50.924Z	17	van-17.tlog:5647	speed=104 rpm=3088 coolant=82
+    2026-12-12T02:24:12.215Z	17	van-17.tlog:6025	speed=33 rpm=1526 coolant=95
+    2026-12-19T06:08:16.647Z	17	van-17.tlog:6609	speed=61 rpm=2142 coolant=94
+    2026-12-19T18:50:21.813Z	17	van-17.tlog:6651	speed=102 rpm=3044 coolant=95
+    2026-12-07T06:13:04.600Z	42	van-42.tlog:5603	speed=5 rpm=910 coolant=80
+    2026-12-14T16:37:34.221Z	42	van-42.tlog:6225	speed=100 rpm=3000 coolant=93
+    2026-12-25T09:27:12.415Z	42	van-42.tlog:7100	speed=92 rpm=2824 coolant=89
+    2026-12-27T17:36:36.404Z	42	van-42.tlog:7310	speed=78 rpm=2516 coolant=98
+    2026-12-29T20:40:04.829Z	42	van-42.tlog:7478	speed=83 rpm=2626 coolant=90
+
+The samples come in order of vehicle number, each oldest first. However old a vehicle's records are,
+no other vehicle's can push them out. Without `--per-vehicle` there's one sample, even if you name
+several vehicles.
+
+For one van in the week before it failed, say van 17 on 18 November:
+
+    $ out/telemetry-sample --vehicle 17 --from 2026-11-11 --until 2026-11-18 --size 5 --seed 2 testdata/fleet
+    2026-11-13T06:03:55.788Z	17	van-17.tlog:3592	speed=93 rpm=2846 coolant=89
+    2026-11-15T04:39:35.659Z	17	van-17.tlog:3760	speed=15 rpm=1130 coolant=88
+    2026-11-16T09:00:01.593Z	17	van-17.tlog:3842	speed=87 rpm=2714 coolant=86
+    2026-11-16T15:58:56.426Z	17	van-17.tlog:3884	speed=46 rpm=1812 coolant=84
+    2026-11-17T13:33:04.505Z	17	van-17.tlog:3968	speed=100 rpm=3000 coolant=89
+
+A record is *chosen* if it meets all of `--vehicle`, `--from` and `--until` that you give, and only
+chosen records are sampled. With the same seed and half-life, narrowing the choice never loses a row
+that's still chosen, exact ties aside.
+
+WHEN is in UTC, in a year from 1970 to 9999. It's written as `2026-11-18` for the start of that day,
+`2026-11-18T09:50Z`, `2026-11-18T09:50:38Z` or `2026-11-18T09:50:38.523Z`, so you can paste in a
+printed time.
+
+Choosing changes nothing about damage: every log is read to its end, and the reports and the exit
+code are the same. After those reports, each named vehicle that has no chosen record gets a line on
+standard error, which doesn't change the exit code:
+
+    telemetry-sample: no records chosen for vehicle 71
+
+If you give a time but no vehicle, and nothing is chosen, the line is
+`telemetry-sample: no records chosen`.
 
 ## The logs
 A log is a file whose name ends in `.tlog`, directly inside the folder. It's a series of frames, in
@@ -74,28 +124,35 @@ The rule is a guess, and has limits:
 A record's priority is the number of half-lives from the landmark to its time, plus a random term
 called its luck. That's a logarithm to base 2, and it's stored with 24 bits after the point. When a
 time is past the landmark by more than 1,024 half-lives for each record that's held, the landmark
-moves up to it. It moves by a whole number of half-lives, so nothing has to be rounded.
+moves up to it. It moves by a whole number of half-lives, so nothing has to be rounded. Each
+sample has its own landmark. Every record draws its luck, whether or not it's chosen.
 
 ## What's proved
-- The sample never holds more records than its size, and drops none while it has room.
+- Each sample is offered just the chosen records that belong to it, once each and with the luck that
+  they drew. With `--per-vehicle`, every vehicle that has a chosen record gets a sample, and no other
+  vehicle's record changes it.
+- Every row is a record that was read and is chosen.
+- A named vehicle is listed as having no chosen record just when it has none. If only times are
+  given, they're listed as choosing nothing just when they do.
+- A sample never holds more records than its size, and drops none while it has room.
 - Of the records offered to it, none that it dropped has a higher priority than one that it holds.
   It never makes one up or holds one twice.
 - A full sample changes only for a record that outranks one that it holds, so the held record wins a
   tie.
-- Moving the landmark subtracts the same integer from every priority. A record that's read after
-  the move ranks against the others just as it would have if the landmark had stayed put.
-- All of a run's moves together make fewer than 250 million of those subtractions, however large the
-  sample and the logs are.
+- Moving a sample's landmark subtracts the same integer from every priority in it. A record that's
+  read after the move ranks against the others just as it would have if the landmark had stayed put.
+- All of one sample's moves together make fewer than 250 million of those subtractions, however large
+  the sample and the logs are. With `--per-vehicle`, that limit is for each vehicle.
 - Priorities fit in 64 bits, for every time and half-life, and however far the landmark moves.
 - With equal luck, a newer record never has a lower priority, and no luck makes up for being 61
   half-lives older.
-- The sort before printing puts the records oldest first, and loses none. Those with the same time
+- The sort before printing puts a sample's records oldest first, and loses none. Those with the same time
   go by file name and then by offset, which is the order that they're read in.
 - If the reader's answers pass the checks below, then over a whole run no record runs past its file
   or comes twice, no time in a file goes backward, and every byte of each file that the reader began
   is in a record or a report. Every batch is checked, and so is the end of the run.
 
-These proofs stop at the sample's methods, the sort and the loop that asks for batches. They say
+These proofs stop at the samples' methods, the sort and the loop that asks for batches. They say
 nothing about the C code, about that loop handing each batch on, or about the few lines of
 src/main.stet that join those parts. The compiler also checks that the Stet code never reads the
 clock.
@@ -122,9 +179,11 @@ program with a reader that tries to, and sees each attempt denied.
   decides that. The tests try every log of up to five frames from a few kinds, each bit of each time
   in a longer one, and a wrong time on either side of a batch's end.
 - That true answers from the reader pass the checks on their offsets and sizes.
-- That the command offers every record to the sample once, prints every report, and prints what the
-  sample holds. For a given seed, a separate sampler works out which records have the highest
-  priorities, and the output has to be just those.
+- That the command passes every record to the samples once, prints every report, and prints all that
+  the samples hold, in order of vehicle. For a given seed, a separate sampler works out which records
+  have the highest priorities, and the output has to be just those. It's tried with every combination
+  of `--vehicle`, `--from`, `--until` and `--per-vehicle`.
+- That those four options change no record's luck, and nothing about damage.
 - That luck is within its range, and has the right distribution, so that a record's chance halves
   with each half-life. Luck that was out of range would stop the program.
-- The options, messages and exit codes, and the example above.
+- The options, including how a time is read, the messages and exit codes, and the examples above.

@@ -1,5 +1,5 @@
 #!/usr/bin/env python3
-"""Runs the example in README.md, and expects the output that it shows."""
+"""Runs the examples in README.md, and expects the output that they show."""
 import os
 import re
 import subprocess
