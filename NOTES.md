@@ -22,6 +22,7 @@
     that naming it alone gives.
 11. Those options change nothing about damage. Every log is read to its end, and the reports and the
     exit code are those of a run without them.
+12. A time and a vehicle in a report are those of the frame at that report's offset.
 
 ## Other rules
 - Files are read in the byte order of their names, and may overlap in time. Records with the same
@@ -34,7 +35,10 @@
   future is trusted, unless it jumps ahead as README.md defines it.
 - A frame that's too short for a record, is dated after 9999, goes back in time or jumps ahead is
   stepped over, and its fault is the first of those that applies. Several in a row are one report,
-  with their count and the first one's place and fault.
+  with their count and the first one's place and fault. It ends with the first one's time and
+  vehicle, unless that one is too short for a record.
+- The report of a frame that runs past its file gives no time or vehicle, even if those bytes are
+  there, because of rule 1. Nor does the report that a file got shorter or that a read failed.
 - If one of the two frames after a frame can't be read whole, because the file shrank or a read
   failed, that frame doesn't jump ahead.
 - A `.tlog` that's a link, a folder, a pipe or a device is reported, and isn't read. Files with
