@@ -149,18 +149,6 @@ static tlog_problem *abandon_file(tlog_reader *reader, tlog_fault fault)
     return &reader->ending;
 }
 
-static void skip_frame(tlog_reader *reader, tlog_fault fault, size_t length)
-{
-    tlog_problem *problem;
-
-    if (!reader->is_skipping)
-        add_problem(reader, problem_at(reader->offset, fault));
-    reader->is_skipping = 1;
-    problem = &reader->problems[reader->problem_count - 1];
-    problem->frames_skipped++;
-    problem->bytes_skipped += LENGTH_SIZE + length;
-}
-
 static void open_next_file(tlog_reader *reader)
 {
     const char *name = reader->names[reader->next_name++]->d_name;
@@ -210,6 +198,36 @@ static uint64_t little_endian(const unsigned char *bytes, int count)
     return value;
 }
 
+/* These two need a frame that's long enough for a record. */
+static uint64_t time_of(const frame *whole)
+{
+    return little_endian(whole->body, TIME_SIZE);
+}
+
+static uint32_t vehicle_of(const frame *whole)
+{
+    return (uint32_t)little_endian(whole->body + TIME_SIZE, VEHICLE_SIZE);
+}
+
+static void skip_frame(tlog_reader *reader, tlog_fault fault, const frame *damaged)
+{
+    tlog_problem *problem;
+
+    if (!reader->is_skipping) {
+        tlog_problem first = problem_at(reader->offset, fault);
+
+        if (fault != TLOG_TOO_SHORT) {
+            first.time = time_of(damaged);
+            first.vehicle = vehicle_of(damaged);
+        }
+        add_problem(reader, first);
+    }
+    reader->is_skipping = 1;
+    problem = &reader->problems[reader->problem_count - 1];
+    problem->frames_skipped++;
+    problem->bytes_skipped += LENGTH_SIZE + damaged->length;
+}
+
 static frame *queued(tlog_reader *reader, size_t position)
 {
     return &reader->queue[(reader->queue_start + position) % QUEUE_SIZE];
@@ -228,7 +246,7 @@ static int jumps_ahead(tlog_reader *reader, uint64_t time)
 
         if (next->length < HEADER_SIZE)
             return 0;
-        next_time = little_endian(next->body, TIME_SIZE);
+        next_time = time_of(next);
         if (next_time >= time || next_time < reader->last_time)
             return 0;
     }
@@ -238,36 +256,35 @@ static int jumps_ahead(tlog_reader *reader, uint64_t time)
 /* Adds the first frame in the queue to the batch, as a record or as damage. */
 static void decode_frame(tlog_reader *reader)
 {
-    const unsigned char *body = queued(reader, 0)->body;
-    size_t length = queued(reader, 0)->length;
+    const frame *first = queued(reader, 0);
     tlog_record *record;
     uint64_t time;
 
-    if (length < HEADER_SIZE) {
-        skip_frame(reader, TLOG_TOO_SHORT, length);
+    if (first->length < HEADER_SIZE) {
+        skip_frame(reader, TLOG_TOO_SHORT, first);
         return;
     }
-    time = little_endian(body, TIME_SIZE);
+    time = time_of(first);
     if (time > MAX_TIME) {
-        skip_frame(reader, TLOG_BAD_TIME, length);
+        skip_frame(reader, TLOG_BAD_TIME, first);
         return;
     }
     if (time < reader->last_time) {
-        skip_frame(reader, TLOG_BACKWARD, length);
+        skip_frame(reader, TLOG_BACKWARD, first);
         return;
     }
     if (jumps_ahead(reader, time)) {
-        skip_frame(reader, TLOG_JUMPS_AHEAD, length);
+        skip_frame(reader, TLOG_JUMPS_AHEAD, first);
         return;
     }
 
     record = &reader->records[reader->record_count++];
     record->offset = reader->offset;
     record->time = (int64_t)time;
-    record->vehicle = (uint32_t)little_endian(body + TIME_SIZE, VEHICLE_SIZE);
-    record->payload_size = length - HEADER_SIZE;
+    record->vehicle = vehicle_of(first);
+    record->payload_size = first->length - HEADER_SIZE;
     record->payload =
-        memcpy(reader->buffer + reader->buffer_used, body + HEADER_SIZE, record->payload_size);
+        memcpy(reader->buffer + reader->buffer_used, first->body + HEADER_SIZE, record->payload_size);
     reader->buffer_used += record->payload_size;
     reader->last_time = time;
     reader->is_skipping = 0;

@@ -56,6 +56,8 @@ typedef struct {
     int64_t offset;
     int64_t frames_skipped; /* Damaged frames in a row are one problem, with the first one's fault. */
     int64_t bytes_skipped;  /* How much of the file those frames take up. */
+    uint64_t time;          /* Unless the first of them is TLOG_TOO_SHORT: its time as it's stored, */
+    uint32_t vehicle;       /* and its vehicle. */
     uint16_t length;        /* For TLOG_OVERRUN: the length that the frame gives, */
     int64_t bytes_left;     /* and how many bytes the file has after that length. */
     int error;              /* For TLOG_UNREADABLE: the errno. */

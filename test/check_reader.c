@@ -204,6 +204,36 @@ static void test_jump_wherever_a_batch_ends(void)
             assert(found.last_problem.fault == TLOG_JUMPS_AHEAD);
             assert(found.last_problem.offset == wrong * 10000);
             assert(found.last_problem.frames_skipped == 1);
+            assert(found.last_problem.time == 1000 && found.last_problem.vehicle == 7);
+        }
+    }
+}
+
+/* Three damaged frames come after some records, and so at each place in the queue and in a batch. */
+static void test_run_has_its_first_time_and_vehicle(void)
+{
+    int before, i;
+    size_t max_records;
+
+    for (before = 0; before < 12; before++) {
+        FILE *file = fopen("a.tlog", "wb");
+
+        for (i = 0; i < before; i++)
+            put_frame(file, i, 0);
+        for (i = 0; i < 3; i++) {
+            put_number(file, 12, 2);
+            put_number(file, UINT64_MAX - i, 8);
+            put_number(file, UINT32_MAX - i, 4);
+        }
+        put_frame(file, before, 0);
+        fclose(file);
+
+        for (max_records = 1; max_records <= 4; max_records++) {
+            totals found = finish(tlog_open("."), max_records, 0);
+
+            assert(found.problems == 1 && found.last_problem.frames_skipped == 3);
+            assert(found.last_problem.offset == before * 14);
+            assert(found.last_problem.time == UINT64_MAX && found.last_problem.vehicle == UINT32_MAX);
         }
     }
 }
@@ -288,6 +318,7 @@ int main(void)
     test_files_that_change();
     test_read_that_fails();
     test_jump_wherever_a_batch_ends();
+    test_run_has_its_first_time_and_vehicle();
     test_cut_after_a_wrong_time();
     test_size_beyond_32_bits();
     test_name_that_is_a_folder();
