@@ -21,7 +21,7 @@ test "damage is reported, and the rest is still sampled" {
   expect Log.lines == [
     "telemetry-sample: a.tlog:14: a frame of length 19 runs past the 18 bytes left in the file",
     "telemetry-sample: b.tlog:14: the file ends in the middle of a frame's length",
-    "telemetry-sample: c.tlog:0: skipped a frame that is dated after the year 9999",
+    "telemetry-sample: c.tlog:0: skipped a frame that is dated after the year 9999 (253402300800000 ms, vehicle 3)",
     "telemetry-sample: c.tlog:28: skipped 3 damaged frames, starting with one that is too short to hold a record",
   ]
 }
@@ -35,7 +35,9 @@ test "a flipped bit in a log's first time costs only that frame" {
   Stdout.out.clear()
   Env.arguments = ["testdata/flipped", "--size", "1000"]
   expect main() == 1
-  expect Log.lines == ["telemetry-sample: van-17.tlog:0: skipped a frame that jumps ahead in time"]
+  expect Log.lines == [
+    "telemetry-sample: van-17.tlog:0: skipped a frame that jumps ahead in time (2096-06-06T21:26:57.958Z, vehicle 17)",
+  ]
   expect Stdout.out.lines() == sound[1..]
 }
 

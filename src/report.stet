@@ -2,7 +2,8 @@
 // control the terminal.
 import time
 import ./choice { Miss }
-import ./telemetry { Damage, Fault, Problem, Record }
+import ./priority { Time }
+import ./telemetry { Damage, Fault, Header, Problem, Record }
 
 // A record, and the name of the file that it's from.
 pub data Sourced { file: List<u8>, record: Record }
@@ -31,7 +32,7 @@ pub fn oldest_first(take records: List<Sourced>) -> List<Sourced> {
 
 pub fn record_line(sourced: Sourced) -> Text {
   record = sourced.record
-  when = time.format_ms(Moment.from_ms(record.time))
+  when = time_text(record.time)
   "{when}\t{record.vehicle}\t{place(sourced.file, record.offset)}\t{escaped(record.payload)}\n"
 }
 
@@ -45,6 +46,8 @@ pub fn miss_message(miss: Miss) -> Text {
     :period => "no records chosen"
   }
 }
+
+fn time_text(at: Time) -> Text { time.format_ms(Moment.from_ms(at)) }
 
 fn place(file: [u8], offset: Size) -> Text { "{escaped(file)}:{offset}" }
 
@@ -61,11 +64,19 @@ fn fault_message(fault: Fault) -> Text {
   }
 }
 
-table damage_message(damage: Damage) -> Str {
-  :too_short   => "is too short to hold a record"
-  :bad_time    => "is dated after the year 9999"
-  :backward    => "goes back in time"
-  :jumps_ahead => "jumps ahead in time"
+fn damage_message(damage: Damage) -> Text {
+  match damage {
+    :too_short => "is too short to hold a record"
+    :bad_time(header) => "is dated after the year 9999 {header_text(header)}"
+    :backward(header) => "goes back in time {header_text(header)}"
+    :jumps_ahead(header) => "jumps ahead in time {header_text(header)}"
+  }
+}
+
+// A time after the year 9999 has no date, so it's given as its number.
+fn header_text(header: Header) -> Text {
+  when = if Time.of(header.time) is some(at) { time_text(at) } else { "{header.time} ms" }
+  "({when}, vehicle {header.vehicle})"
 }
 
 fn escaped(bytes: [u8]) -> Text {

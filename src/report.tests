@@ -33,7 +33,26 @@ fn message(fault: Fault) -> Text { problem_message("a\n.tlog", Problem { offset:
 expect message(:not_file) == `a\x0a.tlog:5: not a regular file`
 expect message(:shrank).ends_with(": the file got shorter while it was being read")
 expect message(:unreadable("I/O error")).ends_with(": can't read the file: I/O error")
-expect message(:skipped(1, 14, :backward)).ends_with(": skipped a frame that goes back in time")
+
+expect message(:skipped(1, 14, :backward(Header { time: 1500, vehicle: 9 })))
+  .ends_with(": skipped a frame that goes back in time (1970-01-01T00:00:01.500Z, vehicle 9)")
 
 expect message(:overrun(9, 1))
   .ends_with(": a frame of length 9 runs past the 1 byte left in the file")
+
+fn ending(at: u64, vehicle: u32) -> Text { header_text(Header { time: at, vehicle }) }
+
+test ending {
+  0, 0                               => "(1970-01-01T00:00:00.000Z, vehicle 0)"
+  253_402_300_799_999, 9             => "(9999-12-31T23:59:59.999Z, vehicle 9)"
+  253_402_300_800_000, 9             => "(253402300800000 ms, vehicle 9)"
+  0x8000_0000_0000_0000, 9           => "(9223372036854775808 ms, vehicle 9)"
+  0xffff_ffff_ffff_ffff, 0xffff_ffff => "(18446744073709551615 ms, vehicle 4294967295)"
+}
+
+test "a report writes a time and a vehicle as a row does" (sourced: Sourced) {
+  row = record_line(sourced)
+  fields = row.split('\t').list()
+  expect ending(u64(sourced.record.time), sourced.record.vehicle)
+    == "({fields[0]}, vehicle {fields[1]})"
+}

@@ -35,6 +35,7 @@ static Fault skipped(const tlog_problem *problem, Damage first) {
 }
 
 static Fault fault_of(const tlog_problem *problem) {
+  Header header = {.time = problem->time, .vehicle = problem->vehicle};
   switch (problem->fault) {
     case TLOG_NOT_FILE: return (Fault){.kind = Fault_not_file};
     case TLOG_UNREADABLE:
@@ -46,10 +47,13 @@ static Fault fault_of(const tlog_problem *problem) {
         .kind = Fault_overrun,
         .overrun = {.length = problem->length, .bytes_left = problem->bytes_left},
       };
-    case TLOG_TOO_SHORT: return skipped(problem, Damage_too_short);
-    case TLOG_BAD_TIME: return skipped(problem, Damage_bad_time);
-    case TLOG_BACKWARD: return skipped(problem, Damage_backward);
-    case TLOG_JUMPS_AHEAD: return skipped(problem, Damage_jumps_ahead);
+    case TLOG_TOO_SHORT: return skipped(problem, (Damage){.kind = Damage_too_short});
+    case TLOG_BAD_TIME:
+      return skipped(problem, (Damage){.kind = Damage_bad_time, .bad_time = header});
+    case TLOG_BACKWARD:
+      return skipped(problem, (Damage){.kind = Damage_backward, .backward = header});
+    case TLOG_JUMPS_AHEAD:
+      return skipped(problem, (Damage){.kind = Damage_jumps_ahead, .jumps_ahead = header});
   }
   abort();
 }

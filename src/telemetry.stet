@@ -9,8 +9,11 @@ import ./progress { Progress }
 // `offset` is where the record's frame starts in its file.
 pub data Record { offset: Size, time: Time, vehicle: u32, payload: List<u8> }
 
+// A damaged frame's own values, as they're stored. So its time may be too late to be a Time.
+pub data Header { time: u64, vehicle: u32 }
+
 // What's wrong with a frame that can be stepped over.
-pub type Damage = too_short | bad_time | backward | jumps_ahead
+pub type Damage = too_short | bad_time(Header) | backward(Header) | jumps_ahead(Header)
 
 // After any of these but `skipped`, the rest of the file isn't read.
 pub type Fault =

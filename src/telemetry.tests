@@ -32,10 +32,14 @@ test "every record is returned once, whatever the size of a batch" {
 test "damage is reported, and the records around it are returned" {
   found = read_all(grants.readable("testdata/damaged"), each(1, 2, max_batch_size))
   expect found.records.map(((_, record)) => record.time) == [1000, 3000, 4000, 5000]
+  too_late = Header { time: priority.max_time + 1, vehicle: 3 }
   expect found.problems == [
     ("a.tlog", Problem { offset: 14, fault: :overrun(length: 19, bytes_left: 18) }),
     ("b.tlog", Problem { offset: 14, fault: :cut_length }),
-    ("c.tlog", Problem { offset: 0, fault: :skipped(frames: 1, bytes: 14, first: :bad_time) }),
+    (
+      "c.tlog",
+      Problem { offset: 0, fault: :skipped(frames: 1, bytes: 14, first: :bad_time(too_late)) },
+    ),
     ("c.tlog", Problem { offset: 28, fault: :skipped(frames: 3, bytes: 17, first: :too_short) }),
   ]
 }
@@ -49,9 +53,11 @@ test "a folder with no logs is refused" {
 test "a time that's out of order is skipped, unless it's in another file" {
   found = read_all(grants.readable("testdata/backward"), each(1, 2, max_batch_size))
   expect found.records.map(((_, record)) => record.time) == [10, 20, 50, 60, 60, 5]
+  ahead = Damage.jumps_ahead(Header { time: 50, vehicle: 1 })
+  behind = Damage.backward(Header { time: 59, vehicle: 1 })
   expect found.problems == [
-    ("a.tlog", Problem { offset: 0, fault: :skipped(frames: 1, bytes: 14, first: :jumps_ahead) }),
-    ("a.tlog", Problem { offset: 70, fault: :skipped(frames: 3, bytes: 42, first: :backward) }),
+    ("a.tlog", Problem { offset: 0, fault: :skipped(frames: 1, bytes: 14, first: ahead) }),
+    ("a.tlog", Problem { offset: 70, fault: :skipped(frames: 3, bytes: 42, first: behind) }),
   ]
 }
 

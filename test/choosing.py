@@ -75,7 +75,7 @@ check(
     "--per-vehicle --vehicle 17 --until 2022-02-16T06:30:00Z",
     {"a": log(*zip(map(at, times.split()), [17, 17, 42, 17, 42, 17]))},
     [row("16T01:10", 17, "a", 0), row("16T01:20", 17, "a", 1)],
-    ["a.tlog:51: skipped a frame that goes back in time"],
+    ["a.tlog:51: skipped a frame that goes back in time (2022-02-16T02:00:00.000Z, vehicle 17)"],
     code=1,
 )
 

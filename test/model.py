@@ -2,6 +2,7 @@
 """Compares the built program with a plain parser and a plain sampler, on random and damaged logs."""
 import os
 import random
+import struct
 import subprocess
 from datetime import datetime, timedelta
 from itertools import product
@@ -44,6 +45,14 @@ def skipped(faults):
     return f"skipped {len(faults)} damaged frames, starting with one that {faults[0]}"
 
 
+def time_and_vehicle(body):
+    """Returns the end of a report, from the frame at its offset. That frame fits in its file."""
+    if len(body) < 12:
+        return ""
+    time, vehicle = struct.unpack_from("<QI", body)
+    return f" ({when(time) if time <= MAX_TIME else f'{time} ms'}, vehicle {vehicle})"
+
+
 def cut_off(rest):
     if len(rest) == 1:
         return "the file ends in the middle of a frame's length"
@@ -65,7 +74,8 @@ def parse(data):
         else:
             runs[-1][1].append(fault)
         was_good = not fault
-    problems = [(at, skipped(faults)) for at, faults in runs]
+    body_at = dict(frames)
+    problems = [(at, skipped(faults) + time_and_vehicle(body_at[at])) for at, faults in runs]
     if end < len(data):
         problems.append((end, cut_off(data[end:])))
     return records, problems
@@ -182,9 +192,13 @@ for options, size, half_life, seed in [
     assert run(f"close-{size}", *options, f"--seed={seed}") == expected, options
 
 # Random damage seldom comes close together, so try every short log of these frames. Each ends
-# cleanly, or with a frame that has all of its time but runs past the file.
-kinds = [frame(time, 7) for time in [0, 1, 2, MAX_TIME, MAX_TIME + 1]] + [b"\x0b\0" + bytes(11)]
-bodies = [b"".join(frames) for size in range(6) for frames in product(kinds, repeat=size)]
+# cleanly, or with a frame that has its time and vehicle but runs past the file. A frame's
+# vehicle is its position, so that a report can't pass with a neighbor's.
+kinds = [
+    [frame(time, position) for time in [0, 1, 2, MAX_TIME, MAX_TIME + 1]] + [b"\x0b\0" + bytes(11)]
+    for position in range(1, 6)
+]
+bodies = [b"".join(frames) for size in range(6) for frames in product(*kinds[:size])]
 logs = [body + ending for body in bodies for ending in [b"", frame(1, 7, b"x")[:-1]]]
 records, reports = write_logs("short", {b"%d.tlog" % number: log for number, log in enumerate(logs)})
 assert run("short", "--size", "100000") == outcome(records, reports)
