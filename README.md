@@ -98,6 +98,21 @@ which numbers are unsigned and little-endian. Within a file, times must not go b
 
 There's no checksum, so damage that leaves a frame looking valid isn't noticed.
 
+## Reports of damage
+A report goes to standard error, and starts with the file and the byte offset. If it's about a frame
+that was skipped, it ends with that frame's own time and vehicle, written as they are in a row:
+
+    telemetry-sample: depot.tlog:34: skipped a frame that goes back in time (2022-02-16T01:20:00.000Z, vehicle 9)
+
+- They're given however wrong they look, and whether or not `--vehicle`, `--from` and `--until` would
+  choose that frame. A vehicle that's only in damaged frames still has no chosen record.
+- A time after the year 9999 has no date, so it's given as the number that's stored, as in
+  `(253402300800000 ms, vehicle 9)`.
+- Skipped frames in a row share one report, which has the first one's time and vehicle.
+- Neither is given for a frame that's too short to hold a record, or for a shared report that starts
+  with one. Nor are they for a frame that runs past the end of its file, which is never read, or in
+  a report about a whole file.
+
 ## Wrong times
 A frame whose time is earlier than the last record taken from its file is skipped and reported, as
 when a vehicle's clock is set back. A time in the future is trusted, unless it jumps ahead. A frame
@@ -111,7 +126,7 @@ It's skipped and reported, and doesn't count as the file's last record. The two 
 then judged like any others. So in a log that's otherwise sound, one wrong time costs one frame at
 most. testdata/flipped has a log with one bit flipped in its first time, which is reported as:
 
-    telemetry-sample: van-17.tlog:0: skipped a frame that jumps ahead in time
+    telemetry-sample: van-17.tlog:0: skipped a frame that jumps ahead in time (2096-06-06T21:26:57.958Z, vehicle 17)
 
 The rule is a guess, and has limits:
 - A time that's wrongly far ahead is kept if it's in one of a file's last two frames. It may be kept
@@ -178,6 +193,8 @@ program with a reader that tries to, and sees each attempt denied.
 - Which frames jump ahead, and that one wrong time costs one frame at most, since the C reader
   decides that. The tests try every log of up to five frames from a few kinds, each bit of each time
   in a longer one, and a wrong time on either side of a batch's end.
+- That a report's time and vehicle are those of the frame at its offset, and how they're written.
+  The separate parser reads them from that offset, and the reports have to match in full.
 - That true answers from the reader pass the checks on their offsets and sizes.
 - That the command passes every record to the samples once, prints every report, and prints all that
   the samples hold, in order of vehicle. For a given seed, a separate sampler works out which records
