@@ -143,34 +143,41 @@ moves up to it. It moves by a whole number of half-lives, so nothing has to be r
 sample has its own landmark. Every record draws its luck, whether or not it's chosen.
 
 ## What's proved
+Choosing:
 - Each sample is offered just the chosen records that belong to it, once each and with the luck that
-  they drew. With `--per-vehicle`, every vehicle that has a chosen record gets a sample, and no other
-  vehicle's record changes it.
+  they drew.
+- With `--per-vehicle`, every vehicle that has a chosen record gets a sample, and no other vehicle's
+  record can enter it or push a record out. Other vehicles' logs can still change the luck that its
+  records draw, so a seed repeats a sample only if all the logs are the same.
 - Every row is a record that was read and is chosen.
-- A named vehicle is listed as having no chosen record just when it has none. If only times are
-  given, they're listed as choosing nothing just when they do.
+- A vehicle that you name gets its "no records chosen" line if, and only if, it has no chosen record.
+  The same goes for a period that you give without a vehicle.
+
+Sampling:
 - A sample never holds more records than its size, and drops none while it has room.
-- Of the records offered to it, none that it dropped has a higher priority than one that it holds.
-  It never makes one up or holds one twice.
-- A full sample changes only for a record that outranks one that it holds, so the held record wins a
-  tie.
-- Moving a sample's landmark subtracts the same integer from every priority in it. A record that's
-  read after the move ranks against the others just as it would have if the landmark had stayed put.
-- All of one sample's moves together make fewer than 250 million of those subtractions, however large
-  the sample and the logs are. With `--per-vehicle`, that limit is for each vehicle.
-- Priorities fit in 64 bits, for every time and half-life, and however far the landmark moves.
+- It holds the records with the highest priorities of those offered to it. It never makes one up or
+  holds one twice, though the same record in two logs counts as two.
+- If a new record ties for the last place in a full sample, the one that's already held stays.
 - With equal luck, a newer record never has a lower priority, and no luck makes up for being 61
   half-lives older.
-- The sort before printing puts a sample's records oldest first, and loses none. Those with the same time
-  go by file name and then by offset, which is the order that they're read in.
-- If the reader's answers pass the checks below, then over a whole run no record runs past its file
-  or comes twice, no time in a file goes backward, and every byte of each file that the reader began
-  is in a record or a report. Every batch is checked, and so is the end of the run.
+- Moving a sample's landmark subtracts the same integer from every priority in it. Records read after
+  the move rank just as they would have without it.
+- Those moves take fewer than 250 million subtractions in all for each sample, however large the
+  sample and the logs are.
+- Priorities fit in 64 bits, for every time and half-life that's allowed.
+- The sort for printing puts records oldest first, and loses none. Those with the same time go by
+  file name and then by offset.
 
-These proofs stop at the samples' methods, the sort and the loop that asks for batches. They say
-nothing about the C code, about that loop handing each batch on, or about the few lines of
-src/main.stet that join those parts. The compiler also checks that the Stet code never reads the
-clock.
+Reading, given that the reader's answers pass the checks below, which no run can skip:
+- No record runs past its file or comes twice, and no time in a file goes backward.
+- Every byte that a log had when it was opened is in a record or covered by a report. One report may
+  cover all the rest of a file.
+
+The compiler also checks that the Stet code never reads the clock.
+
+These proofs are about the parts. The C reader is only tested, and so is the code that joins the
+parts: reading the options, handing each record to the samples, and printing the reports and the
+rows. So it's only tested that every record in a sample is printed, once and in order.
 
 ## What's checked as it runs
 If one of the reader's answers fails a check, the program stops with 101 and prints no sample. A test
@@ -197,9 +204,9 @@ program with a reader that tries to, and sees each attempt denied.
   The separate parser reads them from that offset, and the reports have to match in full.
 - That true answers from the reader pass the checks on their offsets and sizes.
 - That the command passes every record to the samples once, prints every report, and prints all that
-  the samples hold, in order of vehicle. For a given seed, a separate sampler works out which records
-  have the highest priorities, and the output has to be just those. It's tried with every combination
-  of `--vehicle`, `--from`, `--until` and `--per-vehicle`.
+  the samples hold, in order of vehicle and then oldest first. For a given seed, a separate sampler
+  works out which records have the highest priorities, and the output has to be just those. It's
+  tried with every combination of `--vehicle`, `--from`, `--until` and `--per-vehicle`.
 - That those four options change no record's luck, and nothing about damage.
 - That luck is within its range, and has the right distribution, so that a record's chance halves
   with each half-life. Luck that was out of range would stop the program.
