@@ -11,6 +11,8 @@ from pathlib import Path
 from decay import highest
 from tlog import DAY, HOUR, MAX_TIME, OCTOBER_2026, SECOND, frame
 
+TOO_SHORT = "is too short to hold a record"
+
 
 def escaped(data):
     return "".join(
@@ -30,13 +32,18 @@ def split(data):
 def damage(time, last, next_two):
     """Says what's wrong with a frame, if anything is. One that's too short has None for its time."""
     if time is None:
-        return "is too short to hold a record"
+        return TOO_SHORT
     if time > MAX_TIME:
         return "is dated after the year 9999"
     if time < last:
         return "goes back in time"
     if len(next_two) == 2 and None not in next_two and max(next_two) < time and min(next_two) >= last:
         return "jumps ahead in time"
+
+
+def is_confirmed(time, ends_the_file, following):
+    """Says whether a frame may be taken after one that's too short. `following` has the next frames' times."""
+    return ends_the_file or (following != [] and following[0] is not None and time <= following[0] <= MAX_TIME)
 
 
 def skipped(faults):
@@ -66,7 +73,11 @@ def parse(data):
     times = [int.from_bytes(body[:8], "little") if len(body) >= 12 else None for _, body in frames]
     records, runs, was_good = [], [], True
     for number, (at, body) in enumerate(frames):
-        fault = damage(times[number], records[-1][0] if records else 0, times[number + 1 : number + 3])
+        next_two = times[number + 1 : number + 3]
+        fault = damage(times[number], records[-1][0] if records else 0, next_two)
+        if not fault and not was_good and TOO_SHORT in runs[-1][1]:
+            if not is_confirmed(times[number], at + 2 + len(body) == len(data), next_two):
+                fault = "isn't confirmed"
         if not fault:
             records.append((times[number], at, int.from_bytes(body[8:12], "little"), body[12:]))
         elif was_good:
