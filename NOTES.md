@@ -23,6 +23,8 @@
 11. Those options change nothing about damage. Every log is read to its end, and the reports and the
     exit code are those of a run without them.
 12. A time and a vehicle in a report are those of the frame at that report's offset.
+13. After a frame that's too short for a record, the file's next record is one that's confirmed, as
+    README.md defines it. That rule changes nothing in a log with no such frame.
 
 ## Other rules
 - Files are read in the byte order of their names, and may overlap in time. Records with the same
@@ -40,7 +42,8 @@
 - The report of a frame that runs past its file gives no time or vehicle, even if those bytes are
   there, because of rule 1. Nor does the report that a file got shorter or that a read failed.
 - If one of the two frames after a frame can't be read whole, because the file shrank or a read
-  failed, that frame doesn't jump ahead.
+  failed, that frame doesn't jump ahead. Nor can a frame be confirmed by one that can't be read whole,
+  or by ending where a file that shrank now ends.
 - A `.tlog` that's a link, a folder, a pipe or a device is reported, and isn't read. Files with
   other names are ignored, as are subfolders.
 - A log is read up to the size that it had when it was opened. So if a logger is partway through a

@@ -135,6 +135,27 @@ The rule is a guess, and has limits:
 - A good frame is blamed if the two after it are wrongly early, but not earlier than the record
   before it, or there's none. That can happen when a clock is set back just after a log begins.
 
+## Zeroed bytes
+Zeros read as frames that are too short to hold a record. If they end in the middle of a real frame,
+the bytes after them can look like a record that was never logged. So after a frame that's too short,
+and until that file's next record, a frame that would otherwise be a record is taken only if it's
+*confirmed* in one of these ways:
+- It ends exactly at the file's end.
+- The frame straight after it fits in the file, is long enough for a record, and is dated no earlier
+  than it and no later than the year 9999.
+
+Otherwise it's skipped, counts in the shared report that's already under way, and doesn't count as
+the file's last record.
+
+This rule is a guess too, and has limits:
+- A record can still be made up, if by chance it ends at the file's end or the bytes after it look
+  like a later frame.
+- A frame that the zeros begin in may still be taken, with zeros in its time, vehicle or payload.
+  Nor does the rule help with damage that leaves no frame too short, such as a torn write.
+- A good frame after a short one is lost if the frame after it is damaged or cut off.
+- It doesn't find where the real frames start again, so zeros often cost the rest of their file.
+  That's reported.
+
 ## How it samples
 A record's priority is the number of half-lives from the landmark to its time, plus a random term
 called its luck. That's a logarithm to base 2, and it's stored with 24 bits after the point. When a
@@ -200,6 +221,8 @@ program with a reader that tries to, and sees each attempt denied.
 - Which frames jump ahead, and that one wrong time costs one frame at most, since the C reader
   decides that. The tests try every log of up to five frames from a few kinds, each bit of each time
   in a longer one, and a wrong time on either side of a batch's end.
+- Which frames are confirmed after one that's too short, which the C reader also decides. The tests
+  zero every span of a short log and each sector of longer ones, and look for made-up rows.
 - That a report's time and vehicle are those of the frame at its offset, and how they're written.
   The separate parser reads them from that offset, and the reports have to match in full.
 - That true answers from the reader pass the checks on their offsets and sizes.

@@ -42,6 +42,7 @@ struct tlog_reader {
     int64_t read_offset;
     int64_t offset; /* That of the next frame to be judged. */
     uint64_t last_time;
+    int may_be_out_of_step; /* Whether a frame has been too short since the file's last record. */
 
     /*
      * What has been read but isn't in a batch yet: a ring of the frames from offset to read_offset,
@@ -159,6 +160,7 @@ static void open_next_file(tlog_reader *reader)
     reader->read_offset = 0;
     reader->offset = 0;
     reader->last_time = 0;
+    reader->may_be_out_of_step = 0;
 
     /* Without O_NONBLOCK, opening a pipe would wait for a writer. */
     descriptor = openat(reader->folder, name, O_RDONLY | O_NOFOLLOW | O_NONBLOCK | O_CLOEXEC);
@@ -209,10 +211,19 @@ static uint32_t vehicle_of(const frame *whole)
     return (uint32_t)little_endian(whole->body + TIME_SIZE, VEHICLE_SIZE);
 }
 
+/* Counts a frame in the run of skipped frames that's under way. */
+static void extend_run(tlog_reader *reader, const frame *skipped)
+{
+    tlog_problem *run;
+
+    assert(reader->is_skipping);
+    run = &reader->problems[reader->problem_count - 1];
+    run->frames_skipped++;
+    run->bytes_skipped += LENGTH_SIZE + skipped->length;
+}
+
 static void skip_frame(tlog_reader *reader, tlog_fault fault, const frame *damaged)
 {
-    tlog_problem *problem;
-
     if (!reader->is_skipping) {
         tlog_problem first = problem_at(reader->offset, fault);
 
@@ -223,9 +234,7 @@ static void skip_frame(tlog_reader *reader, tlog_fault fault, const frame *damag
         add_problem(reader, first);
     }
     reader->is_skipping = 1;
-    problem = &reader->problems[reader->problem_count - 1];
-    problem->frames_skipped++;
-    problem->bytes_skipped += LENGTH_SIZE + damaged->length;
+    extend_run(reader, damaged);
 }
 
 static frame *queued(tlog_reader *reader, size_t position)
@@ -253,6 +262,16 @@ static int jumps_ahead(tlog_reader *reader, uint64_t time)
     return 1;
 }
 
+/* Whether the first frame in the queue, which has this time, is confirmed as tlog.h defines it. */
+static int is_confirmed(tlog_reader *reader, uint64_t time)
+{
+    const frame *next = queued(reader, 1);
+
+    if (reader->queue_count == 1)
+        return reader->read_offset == reader->size;
+    return next->length >= HEADER_SIZE && time_of(next) >= time && time_of(next) <= MAX_TIME;
+}
+
 /* Adds the first frame in the queue to the batch, as a record or as damage. */
 static void decode_frame(tlog_reader *reader)
 {
@@ -262,6 +281,7 @@ static void decode_frame(tlog_reader *reader)
 
     if (first->length < HEADER_SIZE) {
         skip_frame(reader, TLOG_TOO_SHORT, first);
+        reader->may_be_out_of_step = 1;
         return;
     }
     time = time_of(first);
@@ -277,6 +297,10 @@ static void decode_frame(tlog_reader *reader)
         skip_frame(reader, TLOG_JUMPS_AHEAD, first);
         return;
     }
+    if (reader->may_be_out_of_step && !is_confirmed(reader, time)) {
+        extend_run(reader, first);
+        return;
+    }
 
     record = &reader->records[reader->record_count++];
     record->offset = reader->offset;
@@ -287,6 +311,7 @@ static void decode_frame(tlog_reader *reader)
         memcpy(reader->buffer + reader->buffer_used, first->body + HEADER_SIZE, record->payload_size);
     reader->buffer_used += record->payload_size;
     reader->last_time = time;
+    reader->may_be_out_of_step = 0;
     reader->is_skipping = 0;
 }
 

@@ -11,6 +11,11 @@
  *
  * Within a file, no time is earlier than the one before it. Different files may overlap in time.
  *
+ * Zeroed bytes read as frames that are too short, and may end in the middle of a real one. So after
+ * a frame that's too short, the file's next record has to be confirmed: either it ends just where
+ * the file does, or the frame after it fits in the file, has room for a record, and is dated no
+ * earlier than it and no later than 9999. A frame that isn't confirmed joins the skipped ones.
+ *
  * There's no global state, but one reader must only be used by one thread at a time.
  */
 #ifndef TLOG_H

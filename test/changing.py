@@ -4,10 +4,10 @@ import os
 import subprocess
 from pathlib import Path
 
-from tlog import frame
+from tlog import MAX_TIME, frame
 
 PAIRS = 50_000
-PAIR_SIZE = 16
+PAIR_SIZE = 28
 log, other = Path("logs/a.tlog"), Path("logs/b.tlog")
 log.parent.mkdir()
 
@@ -15,10 +15,10 @@ log.parent.mkdir()
 def run_while(change):
     """Returns the place of each record, and the reports.
 
-    Each record in a.tlog is followed by an empty frame. The reports of those fill the pipe, so the
+    Each record in a.tlog is followed by a damaged frame. The reports of those fill the pipe, so the
     program waits early in that file until they're read.
     """
-    log.write_bytes((frame(1, 7) + bytes(2)) * PAIRS)
+    log.write_bytes((frame(1, 7) + frame(MAX_TIME + 1, 7)) * PAIRS)
     other.write_bytes(frame(2, 7))
     with open("out", "w") as out:
         command = [os.environ["PROGRAM"], "logs", "--size", "100000"]
@@ -37,9 +37,8 @@ def append():
 
 
 records = [f"a.tlog:{pair * PAIR_SIZE}" for pair in range(PAIRS)]
-reports = [
-    f"a.tlog:{pair * PAIR_SIZE + 14}: skipped a frame that is too short to hold a record" for pair in range(PAIRS)
-]
+skipped = f"skipped a frame that is dated after the year 9999 ({MAX_TIME + 1} ms, vehicle 7)"
+reports = [f"a.tlog:{pair * PAIR_SIZE + 14}: {skipped}" for pair in range(PAIRS)]
 
 # What's added after the file was opened isn't read.
 assert run_while(append) == (records + ["b.tlog:0"], reports)

@@ -102,7 +102,7 @@ static void test_most_problems_in_a_batch(void)
     int i;
 
     for (i = 0; i < TLOG_MAX_BATCH - 1; i++) {
-        put_number(file, 0, 2);
+        put_frame(file, UINT64_MAX, 0);
         put_frame(file, i, 0);
     }
     put_number(file, 0, 5); /* Two empty frames, and half of a length. */
@@ -271,6 +271,39 @@ static void test_cut_after_a_wrong_time(void)
             }
 }
 
+/*
+ * An empty frame comes before the last two of 52, and then the file is cut while it's open. Unless
+ * the last is all there, nothing confirms the one before it, even if that now ends the file.
+ */
+static void test_cut_after_an_empty_frame(void)
+{
+    static const int cuts[] = {0, 1, 14, 9999, 10000};
+    int cut, i;
+    size_t max_records;
+
+    for (cut = 0; cut < 5; cut++)
+        for (max_records = 1; max_records <= 4; max_records++) {
+            FILE *file = fopen("a.tlog", "wb");
+            const int is_whole = cuts[cut] == 10000;
+            tlog_reader *reader;
+            tlog_batch batch;
+            totals found;
+
+            for (i = 0; i < 52; i++) {
+                if (i == 50)
+                    put_number(file, 0, 2);
+                put_frame(file, i, 10000 - 14);
+            }
+            fclose(file);
+            reader = tlog_open(".");
+            assert(tlog_read(reader, 1, &batch) && truncate("a.tlog", 510002 + cuts[cut]) == 0);
+
+            found = finish(reader, max_records, 1);
+            assert(found.records == (is_whole ? 51 : 49) && found.problems == (is_whole ? 1 : 2));
+            assert(found.last_problem.fault == (is_whole ? TLOG_TOO_SHORT : TLOG_SHRANK));
+        }
+}
+
 /* Stet takes the reader's word for a file's size. Most of this file is a hole, which isn't read. */
 static void test_size_beyond_32_bits(void)
 {
@@ -320,6 +353,7 @@ int main(void)
     test_jump_wherever_a_batch_ends();
     test_run_has_its_first_time_and_vehicle();
     test_cut_after_a_wrong_time();
+    test_cut_after_an_empty_frame();
     test_size_beyond_32_bits();
     test_name_that_is_a_folder();
 
