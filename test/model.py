@@ -2,6 +2,7 @@
 """Compares the built program with a plain parser and a plain sampler, on random and damaged logs."""
 import os
 import random
+import re
 import struct
 import subprocess
 from datetime import datetime, timedelta
@@ -218,8 +219,44 @@ assert run("short", "--size", "100000") == outcome(records, reports)
 names = [b".tlog", b".hidden.tlog", b"van.17.tlog", b"a.tlog.tlog", b"-a b.tlog", b"\xff" * 250 + b".tlog"]
 names += [b"%d.tlog" % number for number in range(1500)]
 records, reports = write_logs("many", {name: frame(1, 7) + b"\0" for name in names})
-for ignored in ["tlog", "atlog", "a.tlog.gz", "a.tlogs", "b.TLOG", "below/a.tlog"]:
-    path = Path("many", ignored)
-    path.parent.mkdir(exist_ok=True)
-    path.write_bytes(frame(1, 7))
+for ignored in ["tlog", "atlog", "a.tlogs"]:
+    Path("many", ignored).write_bytes(frame(1, 7))
 assert run("many", "--size", "100000") == outcome(records, reports)
+
+
+def make_file(path):
+    with open(path, "wb") as file:
+        file.write(frame(1, 7))
+
+
+def make_subfolder(path):
+    os.mkdir(path)
+    make_file(path + b"/a.tlog")
+
+
+def make_link(path):
+    os.symlink(".", path)
+
+
+# Every name of up to three of these pieces is tried as each kind of entry, and then in a mixture.
+pieces = [b".", b"a", b"Z", b"\xff\n", b"tlog", b".tlog", b".TLOG", b".tLoG", b".tlo", b".1"]
+names = sorted({b"".join(parts) for size in [1, 2, 3] for parts in product(pieces, repeat=size)} - {b".", b".."})
+makers = [make_file, make_subfolder, make_link, os.mkfifo]
+for case, allowed in enumerate([*([maker] for maker in makers), makers]):
+    rng, folder = random.Random(case), b"names-%d" % case
+    os.mkdir(folder)
+    records, reports, unread = [], [], []
+    for name in names:
+        make, start = rng.choice(allowed), f"telemetry-sample: {escaped(name)}"
+        make(os.path.join(folder, name))
+        if re.search(rb"(?i)\.tlog\Z", name):
+            if make is make_file:
+                records.append((1, name, 0, 7, b""))
+            else:
+                reports.append(f"{start}:0: not a regular file")
+        elif make is make_subfolder:
+            unread.append(f"{start}: not read, since it's a subfolder")
+        elif re.search(rb"(?i)\.tlog\.", name):
+            unread.append(f"{start}: not read, since its name doesn't end in .tlog")
+    code, rows, _ = outcome(records, reports)
+    assert run(folder, "--size", "100000") == (code, rows, unread + reports), folder
