@@ -44,8 +44,10 @@
 - If one of the two frames after a frame can't be read whole, because the file shrank or a read
   failed, that frame doesn't jump ahead. Nor can a frame be confirmed by one that can't be read whole,
   or by ending where a file that shrank now ends.
-- A `.tlog` that's a link, a folder, a pipe or a device is reported, and isn't read. Files with
-  other names are ignored, as are subfolders.
+- A `.tlog` that's a link, a folder, a pipe or a device is reported, and isn't read. It gets no
+  "not read" line as well.
+- A subfolder gets its "not read" line even if it's empty or hidden, and only that one if it has
+  `.tlog.` in its name. A link is never followed, so a link to a folder isn't a subfolder.
 - A log is read up to the size that it had when it was opened. So if a logger is partway through a
   frame, that frame is reported. A file that gets shorter than that while it's read is reported too.
 - Neither a log's name nor the folder's path has to be UTF-8.

@@ -86,8 +86,9 @@ If you give a time but no vehicle, and nothing is chosen, the line is
 `telemetry-sample: no records chosen`.
 
 ## The logs
-A log is a file whose name ends in `.tlog`, directly inside the folder. It's a series of frames, in
-which numbers are unsigned and little-endian. Within a file, times must not go backward.
+A log is a file whose name ends in `.tlog`, in any mix of capitals, directly inside the folder. It's
+a series of frames, in which numbers are unsigned and little-endian. Within a file, times must not go
+backward.
 
 | Bytes | Field |
 |-|-|
@@ -97,6 +98,15 @@ which numbers are unsigned and little-endian. Within a file, times must not go b
 | the rest | Payload |
 
 There's no checksum, so damage that leaves a frame looking valid isn't noticed.
+
+The folder's other entries aren't read. Each subfolder gets a line on standard error, and so does
+anything else with `.tlog.` in its name, in any mix of capitals. The rest are ignored.
+
+    telemetry-sample: 2026-11: not read, since it's a subfolder
+    telemetry-sample: a.tlog.1: not read, since its name doesn't end in .tlog
+
+These lines come first, in byte order of name, even if the folder is then refused for having no logs.
+They don't change the exit code.
 
 ## Reports of damage
 A report goes to standard error, and starts with the file and the byte offset. If it's about a frame
@@ -218,6 +228,8 @@ program with a reader that tries to, and sees each attempt denied.
   see only what it returns, and not what it reads. It's run under memory sanitizers, compared with a
   separate parser on random, damaged logs, and run on logs that grow, shrink, go or become
   unreadable meanwhile.
+- Which entries are logs, and which get a "not read" line. The tests try about a thousand names, each
+  as a file, a subfolder, a link and a pipe.
 - Which frames jump ahead, and that one wrong time costs one frame at most, since the C reader
   decides that. The tests try every log of up to five frames from a few kinds, each bit of each time
   in a longer one, and a wrong time on either side of a batch's end.

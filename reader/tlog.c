@@ -1,4 +1,4 @@
-#define _POSIX_C_SOURCE 200809L
+#define _GNU_SOURCE
 #define _FILE_OFFSET_BITS 64
 
 #include "tlog.h"
@@ -10,6 +10,7 @@
 #include <stdio.h>
 #include <stdlib.h>
 #include <string.h>
+#include <strings.h>
 #include <sys/stat.h>
 #include <unistd.h>
 
@@ -30,11 +31,20 @@ typedef struct {
     unsigned char body[MAX_LENGTH];
 } frame;
 
+/* A log, as it was when the folder was listed. */
+typedef struct {
+    const char *name;
+} listed_log;
+
 struct tlog_reader {
     int folder;
-    struct dirent **names;
-    size_t name_count;
-    size_t next_name;
+    struct dirent **entries; /* These own the names in the two lists below. */
+    size_t entry_count;
+    tlog_unread *unread;
+    size_t unread_count;
+    listed_log *logs;
+    size_t log_count;
+    size_t next_log;
 
     /* The place in the current file. Once there's no more to read from it, file is NULL. */
     FILE *file;
@@ -67,11 +77,27 @@ struct tlog_reader {
     size_t buffer_used;
 };
 
-static int has_suffix(const struct dirent *entry)
+static int ends_in_suffix(const char *name)
 {
-    const char *dot = strrchr(entry->d_name, '.');
+    const char *dot = strrchr(name, '.');
 
-    return dot != NULL && strcmp(dot, SUFFIX) == 0;
+    return dot != NULL && strcasecmp(dot, SUFFIX) == 0;
+}
+
+static int has_suffix_inside(const char *name)
+{
+    return strcasestr(name, SUFFIX ".") != NULL;
+}
+
+/* This leaves out what's sure to be ignored. Some file systems don't give an entry's type. */
+static int may_matter(const struct dirent *entry)
+{
+    const char *name = entry->d_name;
+
+    if (strcmp(name, ".") == 0 || strcmp(name, "..") == 0)
+        return 0;
+    return ends_in_suffix(name) || has_suffix_inside(name) || entry->d_type == DT_DIR
+           || entry->d_type == DT_UNKNOWN;
 }
 
 /* This isn't alphasort, whose order depends on the locale. */
@@ -80,28 +106,73 @@ static int by_name(const struct dirent **a, const struct dirent **b)
     return strcmp((*a)->d_name, (*b)->d_name);
 }
 
+static int is_subfolder(int folder, const struct dirent *entry)
+{
+    struct stat status;
+
+    if (fstatat(folder, entry->d_name, &status, AT_SYMLINK_NOFOLLOW) != 0)
+        return entry->d_type == DT_DIR;
+    return S_ISDIR(status.st_mode);
+}
+
+static void add_entry(tlog_reader *reader, const struct dirent *entry)
+{
+    tlog_unread unread;
+
+    if (ends_in_suffix(entry->d_name)) {
+        reader->logs[reader->log_count++].name = entry->d_name;
+        return;
+    }
+    unread.name = entry->d_name;
+    unread.is_subfolder = is_subfolder(reader->folder, entry);
+    if (unread.is_subfolder || has_suffix_inside(unread.name))
+        reader->unread[reader->unread_count++] = unread;
+}
+
+/* Returns 0 and sets errno on failure. */
+static int list_folder(tlog_reader *reader, const char *folder)
+{
+    int count = scandir(folder, &reader->entries, may_matter, by_name);
+    size_t i;
+
+    if (count <= 0)
+        return count == 0;
+    reader->entry_count = (size_t)count;
+    reader->unread = calloc(reader->entry_count, sizeof *reader->unread);
+    reader->logs = calloc(reader->entry_count, sizeof *reader->logs);
+    if (reader->unread == NULL || reader->logs == NULL)
+        return 0;
+    for (i = 0; i < reader->entry_count; i++)
+        add_entry(reader, reader->entries[i]);
+    return 1;
+}
+
 tlog_reader *tlog_open(const char *folder)
 {
     tlog_reader *reader = calloc(1, sizeof *reader);
-    int count, error;
+    int error;
 
     if (reader == NULL)
         return NULL;
     reader->folder = open(folder, O_RDONLY | O_DIRECTORY | O_CLOEXEC);
-    count = reader->folder < 0 ? -1 : scandir(folder, &reader->names, has_suffix, by_name);
-    if (count < 0) {
+    if (reader->folder < 0 || !list_folder(reader, folder)) {
         error = errno;
         tlog_close(reader);
         errno = error;
         return NULL;
     }
-    reader->name_count = (size_t)count;
     return reader;
 }
 
 size_t tlog_file_count(const tlog_reader *reader)
 {
-    return reader->name_count;
+    return reader->log_count;
+}
+
+const tlog_unread *tlog_unread_entries(const tlog_reader *reader, size_t *count)
+{
+    *count = reader->unread_count;
+    return reader->unread;
 }
 
 static void close_file(tlog_reader *reader)
@@ -118,9 +189,11 @@ void tlog_close(tlog_reader *reader)
     close_file(reader);
     if (reader->folder >= 0)
         close(reader->folder);
-    for (i = 0; i < reader->name_count; i++)
-        free(reader->names[i]);
-    free(reader->names);
+    for (i = 0; i < reader->entry_count; i++)
+        free(reader->entries[i]);
+    free(reader->entries);
+    free(reader->unread);
+    free(reader->logs);
     free(reader);
 }
 
@@ -152,7 +225,7 @@ static tlog_problem *abandon_file(tlog_reader *reader, tlog_fault fault)
 
 static void open_next_file(tlog_reader *reader)
 {
-    const char *name = reader->names[reader->next_name++]->d_name;
+    const char *name = reader->logs[reader->next_log++].name;
     struct stat status;
     int descriptor;
 
@@ -382,7 +455,7 @@ int tlog_read(tlog_reader *reader, size_t max_records, tlog_batch *batch)
     reader->is_skipping = 0;
 
     if (is_between_files(reader)) {
-        if (reader->next_name == reader->name_count)
+        if (reader->next_log == reader->log_count)
             return 0;
         open_next_file(reader);
     }
@@ -392,7 +465,7 @@ int tlog_read(tlog_reader *reader, size_t max_records, tlog_batch *batch)
            && BUFFER_SIZE - reader->buffer_used >= MAX_LENGTH)
         advance(reader);
 
-    batch->file = reader->names[reader->next_name - 1]->d_name;
+    batch->file = reader->logs[reader->next_log - 1].name;
     batch->file_size = reader->size;
     batch->end = is_between_files(reader) ? reader->size : reader->offset;
     batch->records = reader->records;

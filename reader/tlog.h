@@ -1,8 +1,8 @@
 /*
  * tlog: reads a folder of vehicle telemetry logs.
  *
- * A log is a regular file whose name ends in ".tlog". It holds frames, one after another, and
- * nothing else. All numbers are unsigned and little-endian.
+ * A log is a regular file whose name ends in ".tlog", in any mix of capitals. It holds frames, one
+ * after another, and nothing else. All numbers are unsigned and little-endian.
  *
  *     2 bytes   length: how many bytes of the frame follow these two
  *     8 bytes   time, in milliseconds since 1970 in UTC, up to the end of the year 9999
@@ -79,10 +79,19 @@ typedef struct {
     size_t problem_count;
 } tlog_batch;
 
+/* An entry that may hold records, but isn't read because it doesn't have a log's name. */
+typedef struct {
+    const char *name;
+    int is_subfolder; /* If it isn't, it has ".tlog." in its name, in any mix of capitals. */
+} tlog_unread;
+
 /* Lists the logs in a folder, to be read in order of name. Returns NULL and sets errno on failure. */
 tlog_reader *tlog_open(const char *folder);
 
 size_t tlog_file_count(const tlog_reader *reader);
+
+/* Returns them in order of name, and sets count. They last until the reader is closed. */
+const tlog_unread *tlog_unread_entries(const tlog_reader *reader, size_t *count);
 
 /*
  * Reads on from where the last call stopped, for at most max_records, which must be from 1 to

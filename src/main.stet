@@ -43,7 +43,7 @@ data Drawn { records: List<Sourced>, had_problems: Bool }
 // Then it says which of the choices matched nothing.
 fn draw(folder: grants.Readable, plan: Plan, seed: u64) -> Drawn {
   var kept = Samples.new(plan), rng = random.new(seed), had_problems = false
-  telemetry.each_batch(folder, telemetry.max_batch_size, batch => {
+  telemetry.each_batch(folder, telemetry.max_batch_size, note_unread, batch => {
     for record in batch.records {
       // Every record draws its luck, chosen or not, so that the choice changes no priority.
       luck = priority.luck(rng.next())
@@ -59,6 +59,8 @@ fn draw(folder: grants.Readable, plan: Plan, seed: u64) -> Drawn {
   for miss in kept.misses() { complain(report.miss_message(miss)) }
   Drawn { records: kept.rows(), had_problems }
 }
+
+fn note_unread(entry: telemetry.Unread) { complain(report.unread_message(entry)) }
 
 fn complain(message: Str) {
   Log.line("telemetry-sample: {system.unquoted_line(message)}")

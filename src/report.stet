@@ -3,7 +3,7 @@
 import time
 import ./choice { Miss }
 import ./priority { Time }
-import ./telemetry { Damage, Fault, Header, Problem, Record }
+import ./telemetry { Damage, Fault, Header, Problem, Record, Unread }
 
 // A record, and the name of the file that it's from.
 pub data Sourced { file: List<u8>, record: Record }
@@ -38,6 +38,11 @@ pub fn record_line(sourced: Sourced) -> Text {
 
 pub fn problem_message(file: [u8], problem: Problem) -> Text {
   "{place(file, problem.offset)}: {fault_message(problem.fault)}"
+}
+
+pub fn unread_message(entry: Unread) -> Text {
+  reason = if entry.is_subfolder { "it's a subfolder" } else { "its name doesn't end in .tlog" }
+  "{escaped(entry.name)}: not read, since {reason}"
 }
 
 pub fn miss_message(miss: Miss) -> Text {

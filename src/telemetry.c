@@ -16,15 +16,24 @@ static StetOutcome telemetry_Reader_open(Bytes path, StetOutcome ok(Reader *resu
   memcpy(folder, path.data, path.size);
   tlog_reader *reader = tlog_open(folder);
   if (!reader) return stet_fail("%s", strerror(errno));
-  if (tlog_file_count(reader) == 0) {
-    tlog_close(reader);
-    return stet_fail("The folder has no .tlog files");
-  }
   return ok((Reader *)reader);
 }
 
 static int64_t telemetry_Reader_log_count(Reader *self) {
   return tlog_file_count((tlog_reader *)self);
+}
+
+static UnreadList telemetry_Reader_unread(Reader *self) {
+  size_t count;
+  const tlog_unread *entries = tlog_unread_entries((tlog_reader *)self, &count);
+  UnreadList unread = {0};
+  for (size_t i = 0; i < count; i++) {
+    stet_push(&unread, (Unread){
+      .name = {(const uint8_t *)entries[i].name, strlen(entries[i].name)},
+      .is_subfolder = entries[i].is_subfolder,
+    });
+  }
+  return unread;
 }
 
 static Fault skipped(const tlog_problem *problem, Damage first) {

@@ -35,6 +35,10 @@ pub data Batch {
   problems: List<Problem>,
 }
 
+// An entry of the folder that may hold records, but doesn't have a log's name. It's a subfolder, or
+// else has ".tlog." in its name.
+pub data Unread { name: List<u8>, is_subfolder: Bool }
+
 pub const max_batch_size = 4096  // This is TLOG_MAX_BATCH.
 pub type BatchSize = Int where 1 <= it <= max_batch_size
 
@@ -48,6 +52,7 @@ port Telemetry {
 
   Reader.open(path: [u8]) -> Reader fails glue.LibraryError
   Reader.log_count(self) readonly -> Size
+  Reader.unread(self) readonly -> List<Unread>  // These are in byte order of name.
 
   // Returns none when every file has been read. The reader keeps its own place, and ignores
   // `previous`, which is here so that the claims can look across batches.
@@ -56,14 +61,27 @@ port Telemetry {
     guarded claim if result is some(batch) { previous.leads_to(batch) } else { previous.is_last() }
 }
 
-// Fails if the folder can't be listed, or has no logs.
-pub fn each_batch(folder: grants.Readable, max_records: BatchSize, handle: fn(Batch)) {
+// Fails if the folder can't be listed, or has no logs. `note` gets each unread entry first, even if
+// there are no logs.
+pub fn each_batch(
+  folder: grants.Readable,
+  max_records: BatchSize,
+  note: fn(Unread),
+  handle: fn(Batch),
+) {
   // `progress` gets every batch, and reaches the end, so its claims are about the whole run.
   claim if succeeds { Progress.finish called }
   claim after Telemetry.next_batch returned some(batch) { Progress.add(_, batch) called }
 
   var reader = Reader.open(system.raw_name_bytes(Telemetry.escaped_path(folder)))
-  var progress = Progress.new(reader.log_count())
+  for entry in reader.unread() { note(entry) }
+
+  log_count = reader.log_count()
+  if log_count == 0 {
+    fail glue.LibraryError { message: "The folder has no .tlog files" }
+  }
+
+  var progress = Progress.new(log_count)
   while reader.next_batch(max_records, progress.mark) is some(batch) {
     progress.add(batch)
     handle(batch)

@@ -1,15 +1,24 @@
 // These tests call the real C reader, in its sandbox. testdata/make.py shows what's in each log.
 
-data Found { records: List<(Text, Record)> = [], problems: List<(Text, Problem)> = [] }
+data Found {
+  unread: List<Unread> = [],
+  records: List<(Text, Record)> = [],
+  problems: List<(Text, Problem)> = [],
+}
 
 fn read_all(folder: grants.Readable, max_records: BatchSize) -> Found {
   var found = Found {}
-  each_batch(folder, max_records, batch => {
-    expect batch.records.size <= max_records
-    file = batch.file.utf8_lossy()
-    for record in batch.records { found.records.push((file, record)) }
-    for problem in batch.problems { found.problems.push((file, problem)) }
-  })
+  each_batch(
+    folder,
+    max_records,
+    entry => found.unread.push(entry),
+    batch => {
+      expect batch.records.size <= max_records
+      file = batch.file.utf8_lossy()
+      for record in batch.records { found.records.push((file, record)) }
+      for problem in batch.problems { found.problems.push((file, problem)) }
+    },
+  )
 
   found
 }
@@ -17,6 +26,7 @@ fn read_all(folder: grants.Readable, max_records: BatchSize) -> Found {
 test "every record is returned once, whatever the size of a batch" {
   found = read_all(grants.readable("testdata/clean"), each(1, 2, 3, max_batch_size))
   expect found.problems == []
+  expect found.unread == [Unread { name: "c.tlog.bak".bytes, is_subfolder: false }]
   expect found.records == [
     ("a.tlog", Record { offset: 0, time: 1000, vehicle: 1, payload: "start".bytes }),
     ("a.tlog", Record { offset: 19, time: 3000, vehicle: 1, payload: [] }),
@@ -62,7 +72,7 @@ test "a time that's out of order is skipped, unless it's in another file" {
 }
 
 test "each batch is checked against where the one before it ended" {
-  each_batch(grants.readable("testdata/backward"), 2, _ => {})
+  each_batch(grants.readable("testdata/backward"), 2, _ => {}, _ => {})
   marks = Telemetry.next_batch.calls.map(call => call.args.previous)
   expect marks.map(mark => (mark.logs_left, mark.offset, mark.time))
     == [(2, 0, 0), (1, 42, 20), (1, 70, 60), (1, 126, 60), (0, 14, 5)]

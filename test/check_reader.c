@@ -8,6 +8,7 @@
 #include <errno.h>
 #include <fcntl.h>
 #include <stdio.h>
+#include <string.h>
 #include <sys/stat.h>
 #include <unistd.h>
 
@@ -331,6 +332,26 @@ static void test_name_that_is_a_folder(void)
     assert(rmdir("a.tlog") == 0);
 }
 
+static void test_entries_that_are_not_read(void)
+{
+    tlog_reader *reader;
+    const tlog_unread *unread;
+    size_t count;
+
+    assert(mkfifo("a.tlog.1", 0600) == 0 && mkdir("b", 0700) == 0);
+    reader = tlog_open(".");
+    unread = tlog_unread_entries(reader, &count);
+    assert(tlog_file_count(reader) == 0 && count == 2);
+    assert(strcmp(unread[0].name, "a.tlog.1") == 0 && !unread[0].is_subfolder);
+    assert(strcmp(unread[1].name, "b") == 0 && unread[1].is_subfolder);
+    tlog_close(reader);
+
+    reader = tlog_open("b");
+    tlog_unread_entries(reader, &count);
+    assert(count == 0 && finish(reader, 1, 0).problems == 0);
+    assert(unlink("a.tlog.1") == 0 && rmdir("b") == 0);
+}
+
 static int count_open_files(void)
 {
     int descriptor, count = 0;
@@ -356,6 +377,7 @@ int main(void)
     test_cut_after_an_empty_frame();
     test_size_beyond_32_bits();
     test_name_that_is_a_folder();
+    test_entries_that_are_not_read();
 
     /* If the reader left files open, it would run out partway through a large folder. */
     assert(count_open_files() == open_files);

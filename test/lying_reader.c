@@ -45,6 +45,13 @@ size_t tlog_file_count(const tlog_reader *reader)
     return reader->file_count;
 }
 
+const tlog_unread *tlog_unread_entries(const tlog_reader *reader, size_t *count)
+{
+    (void)reader;
+    *count = 0;
+    return NULL;
+}
+
 int tlog_read(tlog_reader *reader, size_t max_records, tlog_batch *batch)
 {
     size_t i;
