@@ -3,6 +3,8 @@
 import os
 import shutil
 import subprocess
+import time
+from itertools import count, product
 from pathlib import Path
 
 from tlog import frame
@@ -49,3 +51,90 @@ for rotate in [rename_and_create, copy_and_empty]:
     assert found == (1, [], [f"van.tlog:0: {REPLACED}", "no records chosen for vehicle 17"]), found
     van.unlink()
     old.unlink()
+
+serials = count()
+
+
+def new_frames(how_many):
+    """Each is 20 bytes, and has a payload that no other has."""
+    return b"".join(frame(1, 17, b"%06d" % next(serials)) for _ in range(how_many))
+
+
+def rows_in(path):
+    data = path.read_bytes()
+    return [(f"{path.name}:{at}", data[at + 14 : at + 20].decode()) for at in range(0, len(data), 20)]
+
+
+def grow(path):
+    with path.open("ab") as file:
+        file.write(new_frames(1))
+
+
+def cut(path):
+    path.write_bytes(path.read_bytes()[:-20])
+
+
+def move_away_and_back(path):
+    path.rename("away").rename(path)
+
+
+def replace_with_longer(path):
+    Path("new").write_bytes(path.read_bytes()[20:] + new_frames(2))
+    Path("new").replace(path)
+
+
+def remove_and_create(path):
+    """The file system may give the new file the old one's number, and here it has the same size."""
+    size = path.stat().st_size
+    path.unlink()
+    path.write_bytes(new_frames(size // 20))
+
+
+def replace_with_link(path):
+    path.unlink()
+    path.symlink_to("elsewhere")
+
+
+KEEPING = [grow, Path.touch, move_away_and_back]
+REPLACING = [replace_with_longer, remove_and_create]
+ENDINGS = {
+    None: None,
+    Path.unlink: "can't read the file: No such file or directory",
+    replace_with_link: "not a regular file",
+}
+
+# Logs of a few sizes go through every series of up to three changes, and each ending.
+series = [changes for size in range(4) for changes in product([*KEEPING, cut, *REPLACING], repeat=size)]
+cases = {Path(f"logs/{number:04}.tlog"): case for number, case in enumerate(product([0, 1, 3], series, ENDINGS))}
+for path, (frames, _, _) in cases.items():
+    path.write_bytes(new_frames(frames))
+listed = {path: rows_in(path) for path in cases}
+time.sleep(0.05)  # A file's times are only kept to a tick of the system's clock.
+
+
+def change_all():
+    for path, (_, changes, ending) in cases.items():
+        for change in filter(None, [*changes, ending]):
+            change(path)
+
+
+code, rows, messages = run_while(change_all)
+
+# Every record that was there at the start is printed, or else its log is reported. The exception
+# is in README.md: a log that's cut short and then grows back.
+printed, reported = set(rows), {message.split(":")[0] for message in messages}
+lost = [path for path in cases if not printed.issuperset(listed[path]) and path.name not in reported]
+lost = [path for path in lost if not {cut, grow} <= set(cases[path][1])]
+assert not lost, f"{len(lost)} logs lost records in silence, such as {cases[lost[0]]}"
+
+# No other log is reported, none is reported twice, and whatever now has its name is read.
+expected_rows, expected_messages = [], []
+for path, (frames, changes, ending) in cases.items():
+    if ending:
+        expected_messages.append(f"{path.name}:0: {ENDINGS[ending]}")
+        continue
+    expected_rows += rows_in(path)
+    if set(changes) & set(REPLACING) or len(rows_in(path)) < frames:
+        expected_messages.append(f"{path.name}:0: {REPLACED}")
+assert (code, rows) == (1, expected_rows)
+assert messages == expected_messages, sorted(set(messages) ^ set(expected_messages))[:5]
