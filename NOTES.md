@@ -25,6 +25,8 @@
 12. A time and a vehicle in a report are those of the frame at that report's offset.
 13. After a frame that's too short for a record, the file's next record is one that's confirmed, as
     README.md defines it. That rule changes nothing in a log with no such frame.
+14. Every log that's in the folder when a run begins is read or reported, within the limits that
+    README.md gives.
 
 ## Other rules
 - Files are read in the byte order of their names, and may overlap in time. Records with the same
@@ -50,6 +52,9 @@
   `.tlog.` in its name. A link is never followed, so a link to a folder isn't a subfolder.
 - A log is read up to the size that it had when it was opened. So if a logger is partway through a
   frame, that frame is reported. A file that gets shorter than that while it's read is reported too.
+- The report that a log was replaced or cut short comes before that log's other reports. A log that
+  couldn't be looked at when the folder was listed, but opens at its turn, gets that report too. One
+  that has become a link, a folder or a pipe is only reported as not a regular file.
 - Neither a log's name nor the folder's path has to be UTF-8.
 - The sandbox refuses a folder that's in /dev, /proc or /sys, or that's above your home folder. A
   path with a line break in it is reported as "Permission denied", but a link to that folder works.

@@ -31,10 +31,10 @@ a backslash as `\\`.
 | `--until WHEN` | no limit | Chooses records strictly before this time, which has to be after `--from`. |
 | `--per-vehicle` | one sample | Keeps a sample for each vehicle that has a chosen record. |
 
-It exits with 0 if all went well, and with 1 if it reported damage or a file that it couldn't read,
-and sampled the rest. It exits with 2 for a bad option, or a folder that it can't open or that has no
-logs, and with 3 if the output couldn't be written. A closed pipe, as after `| head`, ends it quietly
-with 141. Try `out/telemetry-sample testdata/damaged` to see some reports.
+It exits with 0 if all went well, and with 1 if it reported damage or a file that was replaced or that
+it couldn't read, and sampled the rest. It exits with 2 for a bad option, or a folder that it can't
+open or that has no logs, and with 3 if the output couldn't be written. A closed pipe, as after
+`| head`, ends it quietly with 141. Try `out/telemetry-sample testdata/damaged` to see some reports.
 
 Memory depends on how many rows are printed, and not on the length of the logs. A run over 31 million
 records (1.3 GB) took about 11 seconds and 14 MB. With `--per-vehicle`, ten million records from
@@ -166,6 +166,27 @@ This rule is a guess too, and has limits:
 - It doesn't find where the real frames start again, so zeros often cost the rest of their file.
   That's reported.
 
+## Logs that change during a run
+The folder is listed once, at the start, and each log is opened when its turn comes. If by then it's a
+different file, or is shorter than it was, as after a rotation, it's reported:
+
+    telemetry-sample: van.tlog:0: the file was replaced or cut short after the run began
+
+What's now under that name is then read as usual. Run it again to sample a log that has a new name. A
+log that only grew isn't reported, and one that's gone or can't be read gets just the report of that.
+
+It goes by a file's size, its device and inode numbers and, on Linux, the time that it was created. So
+it can't notice:
+- A log that's overwritten in place, or that's emptied or cut short and then grows back to at least
+  its old size, whether before its turn or while it's read.
+- A log that's removed, if a new one that's at least as long gets its name and its inode number. That
+  needs a system that gives no creation times, or both to be created within a few milliseconds.
+- A rotation in the moment while the folder is being listed.
+- A log that first appears after that, or what's added to a log after it's opened. Those aren't read.
+
+On a file system whose inode numbers don't last, such as FAT, a log that hasn't changed may be
+reported.
+
 ## How it samples
 A record's priority is the number of half-lives from the landmark to its time, plus a random term
 called its luck. That's a logarithm to base 2, and it's stored with 24 bits after the point. When a
@@ -202,7 +223,7 @@ Sampling:
 Reading, given that the reader's answers pass the checks below, which no run can skip:
 - No record runs past its file or comes twice, and no time in a file goes backward.
 - Every byte that a log had when it was opened is in a record or covered by a report. One report may
-  cover all the rest of a file.
+  cover all the rest of a file, but the report that a log was replaced covers none of it.
 
 The compiler also checks that the Stet code never reads the clock.
 
@@ -230,6 +251,8 @@ program with a reader that tries to, and sees each attempt denied.
   unreadable meanwhile.
 - Which entries are logs, and which get a "not read" line. The tests try about a thousand names, each
   as a file, a subfolder, a link and a pipe.
+- That a log that's replaced or cut short before its turn is reported, and that one that only grew
+  isn't. The tests try every series of up to three changes from a few kinds.
 - Which frames jump ahead, and that one wrong time costs one frame at most, since the C reader
   decides that. The tests try every log of up to five frames from a few kinds, each bit of each time
   in a longer one, and a wrong time on either side of a batch's end.

@@ -34,6 +34,11 @@ typedef struct {
 /* A log, as it was when the folder was listed. */
 typedef struct {
     const char *name;
+    int was_seen; /* If it couldn't be looked at, the rest is zero. */
+    dev_t device;
+    ino_t inode;
+    uint64_t birth;
+    int64_t size;
 } listed_log;
 
 struct tlog_reader {
@@ -65,12 +70,13 @@ struct tlog_reader {
     int has_ending;
 
     /*
-     * The current batch. At most one run of skipped frames comes before each record. A batch that
-     * isn't full may end with one more run, and then the problem that ends its file.
+     * The current batch. It may start with TLOG_REPLACED, and at most one run of skipped frames
+     * comes before each record. A batch that isn't full may end with one more run, and then the
+     * problem that ends its file.
      */
     tlog_record records[TLOG_MAX_BATCH];
     size_t record_count;
-    tlog_problem problems[TLOG_MAX_BATCH + 1];
+    tlog_problem problems[TLOG_MAX_BATCH + 2];
     size_t problem_count;
     int is_skipping;
     unsigned char buffer[BUFFER_SIZE];
@@ -106,6 +112,48 @@ static int by_name(const struct dirent **a, const struct dirent **b)
     return strcmp((*a)->d_name, (*b)->d_name);
 }
 
+/*
+ * Returns when a file was created, or 0 if the system doesn't say. That tells it from a removed
+ * file whose inode it was given. With an empty name, the descriptor is the file's own.
+ */
+static uint64_t birth_of(int descriptor, const char *name)
+{
+#ifdef STATX_BTIME
+    struct statx status;
+
+    if (statx(descriptor, name, AT_EMPTY_PATH | AT_SYMLINK_NOFOLLOW, STATX_BTIME, &status) == 0
+        && (status.stx_mask & STATX_BTIME))
+        return (uint64_t)status.stx_btime.tv_sec * 1000000000 + status.stx_btime.tv_nsec;
+#else
+    (void)descriptor;
+    (void)name;
+#endif
+    return 0;
+}
+
+static listed_log list_log(int folder, const char *name)
+{
+    listed_log listed = {0};
+    struct stat status;
+
+    listed.name = name;
+    if (fstatat(folder, name, &status, AT_SYMLINK_NOFOLLOW) == 0) {
+        listed.was_seen = 1;
+        listed.device = status.st_dev;
+        listed.inode = status.st_ino;
+        listed.birth = birth_of(folder, name);
+        listed.size = status.st_size;
+    }
+    return listed;
+}
+
+/* Whether an open file is the one that was listed, and is no shorter than it was. */
+static int is_as_listed(const listed_log *listed, int descriptor, const struct stat *status)
+{
+    return listed->was_seen && status->st_dev == listed->device && status->st_ino == listed->inode
+           && birth_of(descriptor, "") == listed->birth && status->st_size >= listed->size;
+}
+
 static int is_subfolder(int folder, const struct dirent *entry)
 {
     struct stat status;
@@ -120,7 +168,7 @@ static void add_entry(tlog_reader *reader, const struct dirent *entry)
     tlog_unread unread;
 
     if (ends_in_suffix(entry->d_name)) {
-        reader->logs[reader->log_count++].name = entry->d_name;
+        reader->logs[reader->log_count++] = list_log(reader->folder, entry->d_name);
         return;
     }
     unread.name = entry->d_name;
@@ -225,7 +273,7 @@ static tlog_problem *abandon_file(tlog_reader *reader, tlog_fault fault)
 
 static void open_next_file(tlog_reader *reader)
 {
-    const char *name = reader->logs[reader->next_log++].name;
+    const listed_log *listed = &reader->logs[reader->next_log++];
     struct stat status;
     int descriptor;
 
@@ -236,7 +284,7 @@ static void open_next_file(tlog_reader *reader)
     reader->may_be_out_of_step = 0;
 
     /* Without O_NONBLOCK, opening a pipe would wait for a writer. */
-    descriptor = openat(reader->folder, name, O_RDONLY | O_NOFOLLOW | O_NONBLOCK | O_CLOEXEC);
+    descriptor = openat(reader->folder, listed->name, O_RDONLY | O_NOFOLLOW | O_NONBLOCK | O_CLOEXEC);
     if (descriptor < 0) {
         abandon_file(reader, errno == ELOOP ? TLOG_NOT_FILE : TLOG_UNREADABLE);
         return;
@@ -253,6 +301,8 @@ static void open_next_file(tlog_reader *reader)
 
     if (reader->file == NULL)
         close(descriptor);
+    else if (!is_as_listed(listed, descriptor, &status))
+        add_problem(reader, problem_at(0, TLOG_REPLACED));
 }
 
 /* Returns 0, having abandoned the file, if the bytes couldn't all be read. */

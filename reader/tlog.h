@@ -37,6 +37,9 @@ typedef struct {
 } tlog_record;
 
 typedef enum {
+    /* The file isn't the one that was listed, or is shorter than it was. It's still read. */
+    TLOG_REPLACED,
+
     /* After these, the reader goes on to the next file. */
     TLOG_NOT_FILE,   /* The name is that of a folder, a link, a pipe or a device. */
     TLOG_UNREADABLE, /* A system call failed. */

@@ -116,13 +116,14 @@ fn is_gapless(batch: Batch, start: Size) -> Bool {
 
     invariant every byte in start..at { is_accounted_for(byte, batch.records, batch.problems) }
 
-    if batch.records.get(records_done) is some(record) and record.offset == at {
-      at = record_end(record)
-      records_done += 1
-    } else if batch.problems.get(problems_done) is some(problem) and problem.offset == at {
+    // A problem goes first, since one that covers no bytes may start where a record does.
+    if batch.problems.get(problems_done) is some(problem) and problem.offset == at {
       if not is_plausible(problem, batch.file_size) { return false }
       at = problem_end(problem, batch.file_size)
       problems_done += 1
+    } else if batch.records.get(records_done) is some(record) and record.offset == at {
+      at = record_end(record)
+      records_done += 1
     } else {
       break
     }
@@ -145,16 +146,21 @@ pub spec fn is_accounted_for(byte: Int, records: [Record], problems: [Problem]) 
     or any problem in problems { is_about(problem, byte) }
 }
 
-// A report is about the frames that were skipped, or else about the rest of the file.
+// A report is about the frames that were skipped, or else about the rest of the file. But one that
+// says that a file was replaced is about none of its bytes, so they still have to be read.
 spec fn is_about(problem: Problem, byte: Int) -> Bool {
-  problem.offset <= byte
-    and if problem.fault is :skipped(_, bytes, _) { byte < problem.offset + bytes } else { true }
+  match problem.fault {
+    :replaced => false
+    :skipped(_, bytes, _) => problem.offset <= byte < problem.offset + bytes
+    else => problem.offset <= byte
+  }
 }
 
 fn record_end(record: Record) -> Int { record.offset + header_size + record.payload.size }
 
 fn problem_end(problem: Problem, file_size: Size) -> Int {
   match problem.fault {
+    :replaced => problem.offset
     :skipped(_, bytes, _) => problem.offset + bytes
     :cut_length | :overrun(_, _) | :not_file | :shrank | :unreadable(_) => file_size
   }
@@ -164,6 +170,7 @@ fn problem_end(problem: Problem, file_size: Size) -> Int {
 fn is_plausible(problem: Problem, file_size: Size) -> Bool {
   left = file_size - problem.offset
   match problem.fault {
+    :replaced => problem.offset == 0
     :skipped(frames, bytes, _) => frames >= 1 and frames * length_size <= bytes <= left
     :cut_length => left == 1
     :overrun(length, bytes_left) => bytes_left == left - length_size and length > bytes_left

@@ -39,6 +39,14 @@ test "the reader is finished only at the end of the last log" {
   expect not Mark.first(1).after(whole).leads_to(batch_of("b", [1]))
 }
 
+test "a replaced file is reported at its start, and is still read from there" {
+  offset = each(0, 14, 28)
+  start = each(0, 14)
+  var batch = batch_of("a", [1, 1], u8(start))
+  batch.problems.push(Problem { offset, fault: :replaced })
+  expect Mark.first(1).leads_to(batch) == (offset == 0 and start == 0)
+}
+
 // Whether this fault can account for the whole of a file of this size.
 fn accounts_for(size: Size, fault: Fault) -> Bool {
   problems: List<Problem> = [Problem { offset: 0, fault }]
@@ -47,6 +55,8 @@ fn accounts_for(size: Size, fault: Fault) -> Bool {
 }
 
 test accounts_for {
+  0, :replaced                  => true
+  6, :replaced                  => false
   6, :skipped(3, 6, :too_short) => true
   6, :skipped(4, 6, :too_short) => false
   6, :skipped(0, 6, :too_short) => false

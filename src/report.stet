@@ -58,6 +58,7 @@ fn place(file: [u8], offset: Size) -> Text { "{escaped(file)}:{offset}" }
 
 fn fault_message(fault: Fault) -> Text {
   match fault {
+    :replaced => "the file was replaced or cut short after the run began"
     :skipped(1, _, damage) => "skipped a frame that {damage_message(damage)}"
     :skipped(frames, _, first) =>
       "skipped {frames} damaged frames, starting with one that {damage_message(first)}"

@@ -46,6 +46,7 @@ static Fault skipped(const tlog_problem *problem, Damage first) {
 static Fault fault_of(const tlog_problem *problem) {
   Header header = {.time = problem->time, .vehicle = problem->vehicle};
   switch (problem->fault) {
+    case TLOG_REPLACED: return (Fault){.kind = Fault_replaced};
     case TLOG_NOT_FILE: return (Fault){.kind = Fault_not_file};
     case TLOG_UNREADABLE:
       return (Fault){.kind = Fault_unreadable, .unreadable = stet_string(strerror(problem->error))};

@@ -15,8 +15,9 @@ pub data Header { time: u64, vehicle: u32 }
 // What's wrong with a frame that can be stepped over.
 pub type Damage = too_short | bad_time(Header) | backward(Header) | jumps_ahead(Header)
 
-// After any of these but `skipped`, the rest of the file isn't read.
+// After any of these but `replaced` and `skipped`, the rest of the file isn't read.
 pub type Fault =
+  | replaced  // It isn't the file that was listed, or is shorter than it was then.
   | skipped(frames: Size, bytes: Size, first: Damage)
   | cut_length
   | overrun(length: u16, bytes_left: Size)

@@ -50,6 +50,16 @@ for extra in [0, 1, 13]:
     found = run_while(lambda: os.truncate(log, kept * PAIR_SIZE + extra))
     assert found == (records[:kept] + ["b.tlog:0"], reports[:kept] + [shrank]), extra
 
+
+# A file is rotated while the one before it is being read.
+def rotate():
+    other.rename("logs/b.old")
+    other.write_bytes(frame(3, 7) * 2)
+
+
+replaced = "b.tlog:0: the file was replaced or cut short after the run began"
+assert run_while(rotate) == (records + ["b.tlog:0", "b.tlog:14"], reports + [replaced])
+
 # A file that was listed has gone by its turn.
 gone = "b.tlog:0: can't read the file: No such file or directory"
 assert run_while(other.unlink) == (records, reports + [gone])

@@ -98,7 +98,8 @@ static void test_largest_frames(void)
 
 static void test_most_problems_in_a_batch(void)
 {
-    FILE *file = fopen("a.tlog", "wb");
+    FILE *file = fopen("new", "wb");
+    tlog_reader *reader;
     totals found;
     int i;
 
@@ -108,8 +109,13 @@ static void test_most_problems_in_a_batch(void)
     }
     put_number(file, 0, 5); /* Two empty frames, and half of a length. */
     fclose(file);
-    found = finish(tlog_open("."), TLOG_MAX_BATCH, 0);
-    assert(found.records == TLOG_MAX_BATCH - 1 && found.problems == TLOG_MAX_BATCH + 1);
+
+    /* It takes the place of a log that was listed, which is one more problem. */
+    fclose(fopen("a.tlog", "wb"));
+    reader = tlog_open(".");
+    assert(rename("new", "a.tlog") == 0);
+    found = finish(reader, TLOG_MAX_BATCH, 0);
+    assert(found.records == TLOG_MAX_BATCH - 1 && found.problems == TLOG_MAX_BATCH + 2);
 }
 
 /* Gives a file of 1,000 frames a new size after its first has been read. */
