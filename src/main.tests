@@ -98,6 +98,13 @@ test "--from has to be before --until" {
   expect Log.lines == ["telemetry-sample: --from has to be before --until (see --help)"]
 }
 
+test "a second period is refused" {
+  Env.arguments = ["testdata/fleet", "--from", "2026-10-01", "--until", "2026-10-08"]
+  Env.arguments.append(["--from", "2026-12-01", "--until", "2026-12-08"])
+  expect main() == 2 and Stdout.out == ""
+  expect Log.lines == ["telemetry-sample: --from was given twice (see --help)"]
+}
+
 test "the last time that a log can hold can be chosen" {
   Env.arguments = ["testdata/clean", "--from", "9999-12-31T23:59:59.999Z"]
   expect main() == 0 and Stdout.out == "9999-12-31T23:59:59.999Z\t2\tc.tlog:19\tlast\n"
