@@ -105,6 +105,39 @@ test "a second period is refused" {
   expect Log.lines == ["telemetry-sample: --from was given twice (see --help)"]
 }
 
+table Option | flag: Str     | values: [Str; 2] {
+  from       | "--from"      | ["2026-10-01", "2026-10-02T09:50Z"]
+  until      | "--until"     | ["2026-12-01", "2026-12-08"]
+  size       | "--size"      | ["1", "2"]
+  half_life  | "--half-life" | ["1h", "7d"]
+  seed       | "--seed"      | ["1", "2"]
+  vehicle    | "--vehicle"   | ["17", "42"]
+}
+
+data Use { option: Option, is_second_value: Bool, is_joined: Bool }
+
+test "--from and --until can't be repeated, however they're written, and the rest can" (
+  given: [Use?; 5],
+) {
+  Env.arguments = ["testdata/fleet"]
+  for slot in given {
+    use = slot else continue
+    value = use.option.values[if use.is_second_value { 1 } else { 0 }]
+    Env.arguments.append(
+      if use.is_joined { ["{use.option.flag}={value}"] } else { ["{use.option.flag}", "{value}"] }
+    )
+  }
+
+  repeated =
+    [Option.from, Option.until].filter(option => given.count(use => use?.option == option) > 1)
+  if repeated.first() is some(option) {
+    expect main() == 2 and Stdout.out == ""
+    expect Log.lines == ["telemetry-sample: {option.flag} was given twice (see --help)"]
+  } else {
+    expect main() == 0 and Stdout.out != "" and Log.lines == []
+  }
+}
+
 test "the last time that a log can hold can be chosen" {
   Env.arguments = ["testdata/clean", "--from", "9999-12-31T23:59:59.999Z"]
   expect main() == 0 and Stdout.out == "9999-12-31T23:59:59.999Z\t2\tc.tlog:19\tlast\n"
