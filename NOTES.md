@@ -60,7 +60,7 @@
   path with a line break in it is reported as "Permission denied", but a link to that folder works.
 - The limits on the half-life, which the spec doesn't give, keep priorities within 64 bits. Any part
   of a millisecond in it is dropped.
-- If an option other than `--vehicle` is given twice, the last value is used, and only it is checked.
+- If `--size`, `--half-life` or `--seed` is given twice, the last value is used, and only it is checked.
 - A vehicle number is written in decimal digits, and leading zeros are ignored. The `T` and `Z` in a
   time have to be capitals.
 - `--until 1970-01-01` with no `--from` isn't a bad option, though it can choose nothing.

@@ -74,7 +74,8 @@ that's still chosen, exact ties aside.
 
 WHEN is in UTC, in a year from 1970 to 9999. It's written as `2026-11-18` for the start of that day,
 `2026-11-18T09:50Z`, `2026-11-18T09:50:38Z` or `2026-11-18T09:50:38.523Z`, so you can paste in a
-printed time.
+printed time. A run has one period, so a second `--from` or `--until` is refused, even with the same
+value.
 
 Choosing changes nothing about damage: every log is read to its end, and the reports and the exit
 code are the same. After those reports, each named vehicle that has no chosen record gets a line on

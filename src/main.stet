@@ -66,10 +66,29 @@ fn complain(message: Str) {
   Log.line("telemetry-sample: {system.unquoted_line(message)}")
 }
 
+// std/cli can only refuse the repeats of every option, and its help says that a List can be
+// repeated. It takes no value that looks like an option, so before `--` each match is a use of this
+// one.
+fn is_repeated(option: Str) -> Bool {
+  var count = 0
+  for argument in Env.args() {
+    if argument == "--" { break }
+    (name, _) = argument.cut('=')
+    if name == option { count += 1 }
+  }
+
+  count > 1
+}
+
+fn refuse(message: LogLine) -> u8 { cli.report(cli.invalid("telemetry-sample", message)) }
+
 fn main() -> u8 {
   claim never uses Clock  // A time in the future is trusted.
 
   options = cli.read<Options>("telemetry-sample") catch e { return cli.report(e) }
+  if is_repeated("--from") { return refuse("--from was given twice") }
+  if is_repeated("--until") { return refuse("--until was given twice") }
+
   choice = Choice {
     vehicles: Set.of(options.vehicles),
     from: options.from?.time,
@@ -77,7 +96,7 @@ fn main() -> u8 {
   }
 
   if choice.from is some(from) and choice.until is some(until) and from >= until {
-    return cli.report(cli.invalid("telemetry-sample", "--from has to be before --until"))
+    return refuse("--from has to be before --until")
   }
 
   plan = Plan {
