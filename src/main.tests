@@ -74,6 +74,13 @@ test "a bad vehicle number is refused by name, before any log is read" {
   expect Log.lines.size == 1 and Log.lines[0].starts_with("telemetry-sample: --vehicle ")
 }
 
+test "a vehicle number with a sign is refused" {
+  number = each("+17", "-0", "+0", "-00")
+  Env.arguments = ["testdata/fleet", "--vehicle", "017", "--vehicle={number}"]
+  expect main() == 2 and Stdout.out == ""
+  expect Log.lines.size == 1 and Log.lines[0].starts_with("telemetry-sample: --vehicle ")
+}
+
 test "the highest vehicle number can be chosen, with or without leading zeros" {
   Env.arguments = ["testdata/clean", "--vehicle", each("4294967295", "004294967295")]
   expect main() == 0 and Log.lines == [backup_line]
