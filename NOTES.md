@@ -61,7 +61,7 @@
 - The limits on the half-life, which the spec doesn't give, keep priorities within 64 bits. Any part
   of a millisecond in it is dropped.
 - If `--size`, `--half-life` or `--seed` is given twice, the last value is used, and only it is checked.
-- A vehicle number is written in decimal digits, and leading zeros are ignored. The `T` and `Z` in a
-  time have to be capitals.
+- Leading zeros in a vehicle number are ignored. `--size` may have a `+`, though `--vehicle` may not.
+  The `T` and `Z` in a time have to be capitals.
 - `--until 1970-01-01` with no `--from` isn't a bad option, though it can choose nothing.
 - The lines that say nothing was chosen come before the rows. `--per-vehicle` alone never causes one.

@@ -26,7 +26,7 @@ a backslash as `\\`.
 | `-n N`, `--size N` | 20 | How many records to keep in a sample. |
 | `--half-life TIME` | `7d` | A record this much older than another is half as likely at each draw. From `1s` to `3650d`. |
 | `--seed N` | random | With the same logs and options, the same seed gives the same sample. |
-| `--vehicle N` | any | Chooses records with this vehicle number, from 0 to 4294967295, whatever their file is called. Repeat it to choose several. |
+| `--vehicle N` | any | Chooses records with this vehicle number, from 0 to 4294967295 and in digits only, whatever their file is called. Repeat it to choose several. |
 | `--from WHEN` | no limit | Chooses records at or after this time. |
 | `--until WHEN` | no limit | Chooses records strictly before this time, which has to be after `--from`. |
 | `--per-vehicle` | one sample | Keeps a sample for each vehicle that has a chosen record. |

@@ -14,6 +14,19 @@ import ./when { When }
 
 type HalfLifeOption = Duration where 1s <= it <= 87_600h, "has to be from 1s to 3650d"
 
+// std/cli would take a plain u32 with a sign.
+data VehicleOption { number: u32 }
+
+VehicleOption is Shown {
+  fn text(self) -> Text { "{@number}" }
+}
+
+VehicleOption is FromText {
+  misfit = "has to be a number from 0 to 4294967295, in digits only"
+
+  fn read(text: Str) -> VehicleOption? { VehicleOption { number: try u32.of(try text.to_u64()) } }
+}
+
 // Prints a random sample of the records in a folder of .tlog files, favoring recent ones.
 // WHEN is in UTC: 2026-11-18, 2026-11-18T09:50Z, 2026-11-18T09:50:38Z or 2026-11-18T09:50:38.523Z.
 data Options {
@@ -21,7 +34,7 @@ data Options {
   size: Capacity = 20,               // keep this many records
   half_life: HalfLifeOption = 168h,  // a record this much older is half as likely to be drawn
   seed: u64?,                        // draw the same sample each time
-  vehicles: List<u32>,               // choose this vehicle's records
+  vehicles: List<VehicleOption>,     // choose this vehicle's records
   from: When?,                       // choose records at or after this time
   until: When?,                      // choose records before this time
   per_vehicle: Bool,                 // keep a sample of that size for each vehicle
@@ -90,7 +103,7 @@ fn main() -> u8 {
   if is_repeated("--until") { return refuse("--until was given twice") }
 
   choice = Choice {
-    vehicles: Set.of(options.vehicles),
+    vehicles: Set.of(options.vehicles.map(vehicle => vehicle.number)),
     from: options.from?.time,
     until: options.until?.time,
   }
