@@ -11,6 +11,7 @@ from tlog import frame
 
 REPLACED = "the file was replaced or cut short after the run began"
 FILLERS = 2000
+TICK = 0.05  # Files that are made this many seconds apart have different times of creation.
 
 # The lines about these fill the pipe, so the program waits before the first log until they're read.
 # Unlike reports of damage, they leave the exit code alone.
@@ -52,6 +53,26 @@ for rotate in [rename_and_create, copy_and_empty]:
     van.unlink()
     old.unlink()
 
+
+def create_with_same_inode():
+    """Makes files until one gets the removed log's inode, if this file system gives it out again."""
+    inode = van.stat().st_ino
+    van.unlink()
+    for attempt in range(1000):
+        new = Path(f"logs/new-{attempt}")
+        new.write_bytes(frame(1, 17, b"new"))
+        if new.stat().st_ino == inode:
+            break
+    new.rename(van)
+
+
+# Only its time of creation tells this file from the one that was listed.
+van.write_bytes(frame(1, 17, b"old"))
+time.sleep(TICK)
+found = run_while(create_with_same_inode)
+assert found == (1, [("van.tlog:0", "new")], [f"van.tlog:0: {REPLACED}"]), found
+van.unlink()
+
 serials = count()
 
 
@@ -84,7 +105,7 @@ def replace_with_longer(path):
 
 
 def remove_and_create(path):
-    """The file system may give the new file the old one's number, and here it has the same size."""
+    """The new file has the same size."""
     size = path.stat().st_size
     path.unlink()
     path.write_bytes(new_frames(size // 20))
@@ -109,7 +130,7 @@ cases = {Path(f"logs/{number:04}.tlog"): case for number, case in enumerate(prod
 for path, (frames, _, _) in cases.items():
     path.write_bytes(new_frames(frames))
 listed = {path: rows_in(path) for path in cases}
-time.sleep(0.05)  # A file's times are only kept to a tick of the system's clock.
+time.sleep(TICK)
 
 
 def change_all():
