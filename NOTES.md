@@ -1,5 +1,10 @@
 # Notes
 
+## Open question
+- Should a link to a folder get a subfolder's "not read" line? The reader follows no link, so it
+  doesn't know what one leads to. For now such a link is ignored, unless its name is a log's or has
+  `.tlog.` in it.
+
 ## Rules that must always hold
 1. A frame that runs past the end of its file is reported, and never read, not even for its time.
 2. Every frame is offered once to one sample, or isn't chosen, or is covered by a report, wherever a
@@ -49,7 +54,7 @@
 - A `.tlog` that's a link, a folder, a pipe or a device is reported, and isn't read. It gets no
   "not read" line as well.
 - A subfolder gets its "not read" line even if it's empty or hidden, and only that one if it has
-  `.tlog.` in its name. A link is never followed, so a link to a folder isn't a subfolder.
+  `.tlog.` in its name.
 - A log is read up to the size that it had when it was opened. So if a logger is partway through a
   frame, that frame is reported. A file that gets shorter than that while it's read is reported too.
 - The report that a log was replaced or cut short comes before that log's other reports. A log that
