@@ -101,7 +101,9 @@ backward.
 There's no checksum, so damage that leaves a frame looking valid isn't noticed.
 
 The folder's other entries aren't read. Each subfolder gets a line on standard error, and so does
-anything else with `.tlog.` in its name, in any mix of capitals. The rest are ignored.
+anything else with `.tlog.` in its name, in any mix of capitals. The rest are ignored. Links inside
+the folder are never followed, so a link to a folder is ignored too, unless its name is a log's or has
+`.tlog.` in it.
 
     telemetry-sample: 2026-11: not read, since it's a subfolder
     telemetry-sample: a.tlog.1: not read, since its name doesn't end in .tlog
