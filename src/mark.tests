@@ -1,4 +1,4 @@
-// test/lies.py shows that the built program stops when one of these checks fails.
+// test/lying_reader_is_stopped.py shows that the program stops when one of these checks fails.
 import ./telemetry { Fault }
 
 // With no payload, each frame is 14 bytes.

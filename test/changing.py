@@ -4,7 +4,7 @@ import os
 import subprocess
 from pathlib import Path
 
-from tlog import MAX_TIME, frame
+from helpers.tlog import MAX_TIME, frame
 
 PAIRS = 50_000
 PAIR_SIZE = 28

@@ -1,6 +1,6 @@
 /*
- * Tests the C reader by itself, in the current folder. reader.sh builds it with sanitizers, which
- * catch the memory errors that the reader's answers wouldn't show.
+ * Tests the C reader by itself, in the current folder. check_reader.sh builds it with sanitizers,
+ * which catch the memory errors that the reader's answers wouldn't show.
  */
 #define _POSIX_C_SOURCE 200809L
 

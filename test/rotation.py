@@ -7,7 +7,7 @@ import time
 from itertools import count, product
 from pathlib import Path
 
-from tlog import frame
+from helpers.tlog import frame
 
 REPLACED = "the file was replaced or cut short after the run began"
 FILLERS = 2000

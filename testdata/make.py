@@ -5,7 +5,7 @@ from pathlib import Path
 
 here = Path(__file__).parent
 sys.path.append(str(here.parent / "test"))
-from tlog import HOUR, MAX_TIME, OCTOBER_2026, frame
+from helpers.tlog import HOUR, MAX_TIME, OCTOBER_2026, frame
 
 
 def van_log(vehicle):

@@ -6,7 +6,7 @@ import tempfile
 from datetime import datetime
 from pathlib import Path
 
-from tlog import frame
+from helpers.tlog import frame
 
 FAR = 2**41  # This is nearly 70 years.
 

@@ -5,7 +5,7 @@ import random
 import subprocess
 from pathlib import Path
 
-from tlog import OCTOBER_2026, SECOND, frame
+from helpers.tlog import OCTOBER_2026, SECOND, frame
 
 VEHICLES, ROUNDS = 100_000, 100
 

@@ -4,8 +4,8 @@ import socket
 import subprocess
 from pathlib import Path
 
-from swap_reader import build_with
-from tlog import frame
+from helpers.swap_reader import build_with
+from helpers.tlog import frame
 
 program = build_with("prying_reader.c")
 home = Path("home").resolve()

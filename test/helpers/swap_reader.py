@@ -3,11 +3,12 @@ import shutil
 import subprocess
 from pathlib import Path
 
-project = Path(__file__).resolve().parent.parent
+helpers = Path(__file__).resolve().parent
+project = helpers.parent.parent
 
 
 def build_with(reader):
-    """Returns the program's path. `reader` is a C file in test/, which may include real_tlog.c.
+    """Returns the program's path. `reader` is a C file in this folder, which may include real_tlog.c.
 
     The Stet code, the glue and the limits in package.stet are the project's own.
     """
@@ -16,6 +17,6 @@ def build_with(reader):
         shutil.copytree(project / folder, copy / folder)
     shutil.copy(project / "package.stet", copy)
     (copy / "reader/tlog.c").rename(copy / "reader/real_tlog.c")
-    shutil.copy(project / "test" / reader, copy / "reader/tlog.c")
+    shutil.copy(helpers / reader, copy / "reader/tlog.c")
     subprocess.run(["stet", "build", "-o", "out/main"], cwd=copy, check=True)
     return copy / "out/main"

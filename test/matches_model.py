@@ -9,8 +9,8 @@ from datetime import datetime, timedelta
 from itertools import product
 from pathlib import Path
 
-from decay import highest
-from tlog import DAY, HOUR, MAX_TIME, OCTOBER_2026, SECOND, frame
+from helpers.decay import highest
+from helpers.tlog import DAY, HOUR, MAX_TIME, OCTOBER_2026, SECOND, frame
 
 TOO_SHORT = "is too short to hold a record"
 

@@ -6,7 +6,7 @@ import tempfile
 from datetime import datetime
 from pathlib import Path
 
-from tlog import SECOND, frame
+from helpers.tlog import SECOND, frame
 
 FAR = 2**41  # This is nearly 70 years.
 

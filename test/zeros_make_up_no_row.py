@@ -10,7 +10,7 @@ import subprocess
 from itertools import accumulate, combinations
 from pathlib import Path
 
-from tlog import HOUR, OCTOBER_2026, frame
+from helpers.tlog import HOUR, OCTOBER_2026, frame
 
 
 def check(folder, cases):

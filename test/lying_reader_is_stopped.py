@@ -3,8 +3,8 @@
 import subprocess
 from pathlib import Path
 
-from swap_reader import build_with
-from tlog import MAX_TIME
+from helpers.swap_reader import build_with
+from helpers.tlog import MAX_TIME
 
 program = build_with("lying_reader.c")
 Path("logs").mkdir()

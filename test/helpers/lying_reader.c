@@ -1,6 +1,6 @@
 /*
  * A reader that gives whatever answers it's told to, true or not. They're in the file "answers" in
- * the log folder, which test/lies.py writes.
+ * the log folder, which test/lying_reader_is_stopped.py writes.
  */
 #include "tlog.h"
 

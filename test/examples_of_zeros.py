@@ -6,7 +6,7 @@ import tempfile
 from datetime import datetime
 from pathlib import Path
 
-from tlog import SECOND, frame
+from helpers.tlog import SECOND, frame
 
 TOO_SHORT = "damaged frames, starting with one that is too short to hold a record"
 

@@ -9,7 +9,7 @@ import subprocess
 from itertools import combinations_with_replacement
 from pathlib import Path
 
-from tlog import MAX_TIME, OCTOBER_2026, SECOND, frame
+from helpers.tlog import MAX_TIME, OCTOBER_2026, SECOND, frame
 
 
 def lost_frames(folder, logs, payload=b""):

@@ -4,7 +4,7 @@ import os
 import subprocess
 from collections import Counter
 
-from tlog import DAY, OCTOBER_2026, SECOND, frame
+from helpers.tlog import DAY, OCTOBER_2026, SECOND, frame
 
 DAYS = 90
 

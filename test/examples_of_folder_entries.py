@@ -5,7 +5,7 @@ import subprocess
 import tempfile
 from pathlib import Path
 
-from tlog import HOUR, OCTOBER_2026, frame
+from helpers.tlog import HOUR, OCTOBER_2026, frame
 
 
 def log(vehicle, *hours):

@@ -4,7 +4,7 @@ import os
 import subprocess
 from pathlib import Path
 
-from tlog import HOUR, OCTOBER_2026, frame
+from helpers.tlog import HOUR, OCTOBER_2026, frame
 
 RECORDS = 80_000
 

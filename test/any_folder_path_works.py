@@ -3,7 +3,7 @@
 import os
 import subprocess
 
-from tlog import frame
+from helpers.tlog import frame
 
 # Stet writes the byte \xe9 in a path as U+10FEE9, and other programs write it as U+FFFD.
 names = [b"caf\xe9", "café".encode(), "caf\U0010fee9".encode(), "caf\ufffd".encode(), b"\xff\xfe/logs"]
