@@ -10,3 +10,7 @@ OCTOBER_2026 = 1_790_812_800 * SECOND
 
 def frame(time, vehicle, payload=b""):
     return struct.pack("<HQI", 12 + len(payload), time, vehicle) + payload
+
+
+def zeroed(data, start, end):
+    return data[:start] + bytes(end - start) + data[end:]
