@@ -27,6 +27,14 @@ check(
     ],
 )
 
+# A subfolder with a log's name is reported as a log. One that only has .tlog. in its name gets one line.
+check(
+    {"a.tlog/x.tlog": log(at("02:00")), "b.tlog": log(at("01:10")), "c.tlog.d/x.tlog": log(at("02:30"))},
+    [row("01:10", "b.tlog:0", 0)],
+    ["c.tlog.d: not read, since it's a subfolder", "a.tlog:0: not a regular file"],
+    code=1,
+)
+
 # The lines come even when the folder is refused.
 check(
     {"van-17/a.tlog": log(at("01:00"))},

@@ -88,6 +88,17 @@ check(
     code=1,
 )
 
+# Nor is one that's cut off in its length or just after it, and the next log is still read.
+check(
+    {"a.tlog": log(at("01:20"), b"\x0f"), "b.tlog": log((at("01:10"), 42), b"\x0f\0x")},
+    [row("01:10", "b.tlog:0", 0, vehicle=42), row("01:20", "a.tlog:0", 0)],
+    [
+        "a.tlog:17: the file ends in the middle of a frame's length",
+        "b.tlog:17: a frame of length 15 runs past the 1 byte left in the file",
+    ],
+    code=1,
+)
+
 # Each report has its own values, over many batches that are full of them.
 PAIRS = 100_000
 check(

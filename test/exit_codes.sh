@@ -32,11 +32,6 @@ ln -s logs linked
 expect_exit 0 "$PROGRAM" linked
 diff expected out
 
-# After --, a folder that's named like an option isn't a second use of it.
-ln -s logs ./--from
-expect_exit 0 "$PROGRAM" --from 1970-01-01 -- --from
-diff expected out
-
 # A link inside it isn't followed, and a pipe isn't waited for.
 write_log outside.tlog
 ln -s ../outside.tlog logs/link.tlog

@@ -40,9 +40,9 @@ def row(clock, place, number, vehicle=17, day=16):
     return f"2022-02-{day}T{clock}:00.000Z\t{vehicle}\t{place}\tn={number}"
 
 
-def check(files, rows, messages=(), code=0, options=""):
-    """Runs the program on a folder called logs that has these files, and expects just this outcome."""
+def check(files, rows, messages=(), code=0, options="", folder="logs"):
+    """Runs the program on a folder that has these files, and expects just this outcome."""
     with tempfile.TemporaryDirectory(dir=".") as top:
-        write_files(Path(top, "logs"), files)
-        found = run(*options.split(), "logs", cwd=top)
+        write_files(Path(top, folder), files)
+        found = run(*options.split(), folder, cwd=top)
     assert found == (code, list(rows), list(messages)), found

@@ -3,7 +3,8 @@ import struct
 
 MAX_TIME = 253_402_300_799_999
 SECOND = 1000
-HOUR = 3600 * SECOND
+MINUTE = 60 * SECOND
+HOUR = 60 * MINUTE
 DAY = 24 * HOUR
 OCTOBER_2026 = 1_790_812_800 * SECOND
 
