@@ -1,8 +1,8 @@
 #!/usr/bin/env python3
 """Checks that the folder that's read is the one that was named, whatever bytes its path has."""
 import os
-import subprocess
 
+from helpers.program import run, write_files
 from helpers.tlog import frame
 
 # Stet writes the byte \xe9 in a path as U+10FEE9, and other programs write it as U+FFFD.
@@ -10,12 +10,9 @@ names = [b"caf\xe9", "café".encode(), "caf\U0010fee9".encode(), "caf\ufffd".enc
 names += [b"\xff" * 255, b"a b\t\\x41"]
 
 for vehicle, name in enumerate(names):
-    os.makedirs(name)
-    with open(name + b"/a.tlog", "wb") as file:
-        file.write(frame(0, vehicle))
+    write_files(os.fsdecode(name), {"a.tlog": frame(0, vehicle)})
 
 for vehicle, name in enumerate(names):
     for path in [name, os.path.abspath(name)]:
-        done = subprocess.run([os.environ["PROGRAM"], path], capture_output=True, text=True)
-        line = f"1970-01-01T00:00:00.000Z\t{vehicle}\ta.tlog:0\t\n"
-        assert (done.returncode, done.stdout, done.stderr) == (0, line, ""), done
+        found = run(path)
+        assert found == (0, [f"1970-01-01T00:00:00.000Z\t{vehicle}\ta.tlog:0\t"], []), (path, found)

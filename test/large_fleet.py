@@ -5,6 +5,7 @@ import random
 import subprocess
 from pathlib import Path
 
+from helpers.program import PROGRAM
 from helpers.tlog import OCTOBER_2026, SECOND, frame
 
 VEHICLES, ROUNDS = 100_000, 100
@@ -20,7 +21,7 @@ with open("logs/all.tlog", "wb") as file:
 
 # With this half-life only the last rounds can be drawn, and each record moves its sample's landmark.
 with open("rows", "wb") as rows:
-    subprocess.run([os.environ["PROGRAM"], "logs", "--per-vehicle", "--half-life=1s"], stdout=rows, check=True)
+    subprocess.run([PROGRAM, "logs", "--per-vehicle", "--half-life=1s"], stdout=rows, check=True)
 seconds = os.times().children_user
 assert seconds < 60, seconds
 

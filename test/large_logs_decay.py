@@ -1,9 +1,9 @@
 #!/usr/bin/env python3
 """Samples 90 days of records, one a second, and checks that the sample decays as it should."""
 import os
-import subprocess
 from collections import Counter
 
+from helpers.program import run
 from helpers.tlog import DAY, OCTOBER_2026, SECOND, frame
 
 DAYS = 90
@@ -19,8 +19,9 @@ for vehicle in [0, 1]:
 
 
 def draw(*options):
-    output = subprocess.check_output([os.environ["PROGRAM"], "logs", *options], text=True)
-    return [line.split("\t") for line in output.splitlines()]
+    found = run("logs", *options)
+    assert found.code == 0, found.messages
+    return [row.split("\t") for row in found.rows]
 
 
 def expect_about(count, expected):

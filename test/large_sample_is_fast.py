@@ -1,22 +1,20 @@
 #!/usr/bin/env python3
 """Checks that a large sample isn't slowed down by moving the landmark."""
 import os
-import subprocess
-from pathlib import Path
 
+from helpers.program import run, write_files
 from helpers.tlog import HOUR, OCTOBER_2026, frame
 
 RECORDS = 80_000
 
 # With a half-life of 1s, each record is 1,800 half-lives past the one before it.
-Path("logs").mkdir()
-Path("logs/a.tlog").write_bytes(b"".join(frame(OCTOBER_2026 + n * HOUR // 2, 7) for n in range(RECORDS)))
+write_files("logs", {"a.tlog": b"".join(frame(OCTOBER_2026 + n * HOUR // 2, 7) for n in range(RECORDS))})
 
 
 def processor_seconds(half_life):
     before = os.times().children_user
-    output = subprocess.check_output([os.environ["PROGRAM"], "logs", f"--size={RECORDS}", f"--half-life={half_life}"])
-    assert output.count(b"\n") == RECORDS
+    found = run("logs", f"--size={RECORDS}", f"--half-life={half_life}")
+    assert (found.code, len(found.rows)) == (0, RECORDS)
     return os.times().children_user - before
 
 

@@ -25,7 +25,7 @@ def batch(file, size, records, problems=(), end=None):
     return " ".join(map(str, fields))
 
 
-def run(batches, logs=None):
+def run_with_answers(batches, logs=None):
     logs = logs or len({each.split()[0] for each in batches})
     Path("logs/answers").write_text("\n".join([str(logs), *batches]))
     return subprocess.run([program, "logs"], capture_output=True, text=True, timeout=60)
@@ -33,7 +33,7 @@ def run(batches, logs=None):
 
 def expect_stopped(*batches, logs=None, saying="doesn't meet its `claim`"):
     """The message shows that it was the check that stopped it, and not a crash in the reader."""
-    done = run(batches, logs)
+    done = run_with_answers(batches, logs)
     assert (done.returncode, done.stdout) == (101, "") and saying in done.stderr, (batches, done)
 
 
@@ -43,7 +43,8 @@ second_half = batch("a", 28, [record(14)])
 file_a, file_b = (batch(file, 14, [record(0)]) for file in "ab")
 
 # True answers are taken. A time may repeat, and the next file may start earlier.
-done = run([first_half, no_more, second_half, batch("b", 20, [record(0, time=4)], [overrun(14, 5, 4)])])
+earlier_file = batch("b", 20, [record(0, time=4)], [overrun(14, 5, 4)])
+done = run_with_answers([first_half, no_more, second_half, earlier_file])
 report = "telemetry-sample: b:14: a frame of length 5 runs past the 4 bytes left in the file\n"
 assert (done.returncode, len(done.stdout.splitlines()), done.stderr) == (1, 3, report), done
 

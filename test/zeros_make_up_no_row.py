@@ -3,27 +3,23 @@
 
 It knows only what was logged, and nothing of how the reader decides which frames to take.
 """
-import os
 import random
 import re
-import subprocess
 from itertools import accumulate, combinations
-from pathlib import Path
 
-from helpers.tlog import HOUR, OCTOBER_2026, frame
+from helpers.program import run, write_files
+from helpers.tlog import HOUR, OCTOBER_2026, frame, zeroed
 
 
-def check(folder, cases):
+def expect_none_made_up(folder, cases):
     """Takes the frames of each log, and where its zeros start and end."""
-    os.mkdir(folder)
     for number, (frames, start, end) in enumerate(cases):
-        data = b"".join(frames)
-        Path(folder, f"{number}.tlog").write_bytes(data[:start] + bytes(end - start) + data[end:])
-    done = subprocess.run([os.environ["PROGRAM"], folder, "--size=10000000"], capture_output=True, text=True)
-    assert done.returncode == 1, (folder, done.returncode)
+        write_files(folder, {f"{number}.tlog": zeroed(b"".join(frames), start, end)})
+    found = run(folder, "--size=10000000")
+    assert found.code == 1, (folder, found.code)
 
     printed = [{} for _ in cases]
-    for number, offset, payload in re.findall(r"\t(\d+)\.tlog:(\d+)\t(.*)", done.stdout):
+    for number, offset, payload in re.findall(r"\t(\d+)\.tlog:(\d+)\t(.*)", "\n".join(found.rows)):
         printed[int(number)][int(offset)] = len(payload.encode().decode("unicode_escape"))
 
     made_up = []
@@ -51,8 +47,9 @@ def sound_log(rng, count):
 
 # Every span of a short log is zeroed.
 short = [frame(OCTOBER_2026 + number * HOUR, 17, b"n=%d" % number) for number in range(8)]
-check("spans", [(short, start, end) for start, end in combinations(range(8 * 17 + 1), 2)])
+expect_none_made_up("spans", [(short, start, end) for start, end in combinations(range(8 * 17 + 1), 2)])
 
 # Each disk sector is zeroed in turn, in logs of different vehicles and sizes of frame.
 logs = [sound_log(random.Random(seed), 500) for seed in range(40)]
-check("sectors", [(log, at, at + 512) for log in logs for at in range(0, sum(map(len, log)) - 512, 512)])
+sectors = [(log, at, at + 512) for log in logs for at in range(0, sum(map(len, log)) - 512, 512)]
+expect_none_made_up("sectors", sectors)

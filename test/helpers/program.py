@@ -25,11 +25,13 @@ def lines(output):
     return ended
 
 
+def message_in(line):
+    """A line with no prefix, such as a development build's note in a long run, equals no message."""
+    return line.removeprefix(PREFIX) if line.startswith(PREFIX) else f"(no prefix) {line}"
+
+
 def outcome_of(code, stdout, stderr):
-    messages = lines(stderr)
-    for message in messages:
-        assert message.startswith(PREFIX), (code, message)
-    return Outcome(code, lines(stdout), [message.removeprefix(PREFIX) for message in messages])
+    return Outcome(code, lines(stdout), [message_in(line) for line in lines(stderr)])
 
 
 def run(*arguments, cwd=None):
