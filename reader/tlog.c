@@ -1,20 +1,13 @@
-#define _GNU_SOURCE
-#define _FILE_OFFSET_BITS 64
-
 #include "tlog.h"
 
 #include <assert.h>
-#include <dirent.h>
 #include <errno.h>
-#include <fcntl.h>
 #include <stdio.h>
 #include <stdlib.h>
 #include <string.h>
-#include <strings.h>
-#include <sys/stat.h>
-#include <unistd.h>
 
-#define SUFFIX ".tlog"
+#include "folder.h"
+
 #define LENGTH_SIZE 2
 #define TIME_SIZE 8
 #define VEHICLE_SIZE 4
@@ -31,27 +24,12 @@ typedef struct {
     unsigned char body[MAX_LENGTH];
 } frame;
 
-/* A log, as it was when the folder was listed. */
-typedef struct {
-    const char *name;
-    int was_seen; /* If it couldn't be looked at, the rest is zero. */
-    dev_t device;
-    ino_t inode;
-    uint64_t birth;
-    int64_t size;
-} listed_log;
-
 struct tlog_reader {
-    int folder;
-    struct dirent **entries; /* These own the names in the two lists below. */
-    size_t entry_count;
-    tlog_unread *unread;
-    size_t unread_count;
-    listed_log *logs;
-    size_t log_count;
+    log_folder *folder;
     size_t next_log;
 
     /* The place in the current file. Once there's no more to read from it, file is NULL. */
+    const char *name;
     FILE *file;
     int64_t size; /* As it was when the file was opened. Whatever is added later isn't read. */
     int64_t read_offset;
@@ -83,118 +61,6 @@ struct tlog_reader {
     size_t buffer_used;
 };
 
-static int ends_in_suffix(const char *name)
-{
-    const char *dot = strrchr(name, '.');
-
-    return dot != NULL && strcasecmp(dot, SUFFIX) == 0;
-}
-
-static int has_suffix_inside(const char *name)
-{
-    return strcasestr(name, SUFFIX ".") != NULL;
-}
-
-/* This leaves out what's sure to be ignored. Some file systems don't give an entry's type. */
-static int may_matter(const struct dirent *entry)
-{
-    const char *name = entry->d_name;
-
-    if (strcmp(name, ".") == 0 || strcmp(name, "..") == 0)
-        return 0;
-    return ends_in_suffix(name) || has_suffix_inside(name) || entry->d_type == DT_DIR
-           || entry->d_type == DT_UNKNOWN;
-}
-
-/* This isn't alphasort, whose order depends on the locale. */
-static int by_name(const struct dirent **a, const struct dirent **b)
-{
-    return strcmp((*a)->d_name, (*b)->d_name);
-}
-
-/*
- * Returns when a file was created, or 0 if the system doesn't say. That tells it from a removed
- * file whose inode it was given. With an empty name, the descriptor is the file's own.
- */
-static uint64_t birth_of(int descriptor, const char *name)
-{
-#ifdef STATX_BTIME
-    struct statx status;
-
-    if (statx(descriptor, name, AT_EMPTY_PATH | AT_SYMLINK_NOFOLLOW, STATX_BTIME, &status) == 0
-        && (status.stx_mask & STATX_BTIME))
-        return (uint64_t)status.stx_btime.tv_sec * 1000000000 + status.stx_btime.tv_nsec;
-#else
-    (void)descriptor;
-    (void)name;
-#endif
-    return 0;
-}
-
-static listed_log list_log(int folder, const char *name)
-{
-    listed_log listed = {0};
-    struct stat status;
-
-    listed.name = name;
-    if (fstatat(folder, name, &status, AT_SYMLINK_NOFOLLOW) == 0) {
-        listed.was_seen = 1;
-        listed.device = status.st_dev;
-        listed.inode = status.st_ino;
-        listed.birth = birth_of(folder, name);
-        listed.size = status.st_size;
-    }
-    return listed;
-}
-
-/* Whether an open file is the one that was listed, and is no shorter than it was. */
-static int is_as_listed(const listed_log *listed, int descriptor, const struct stat *status)
-{
-    return listed->was_seen && status->st_dev == listed->device && status->st_ino == listed->inode
-           && birth_of(descriptor, "") == listed->birth && status->st_size >= listed->size;
-}
-
-static int is_subfolder(int folder, const struct dirent *entry)
-{
-    struct stat status;
-
-    if (fstatat(folder, entry->d_name, &status, AT_SYMLINK_NOFOLLOW) != 0)
-        return entry->d_type == DT_DIR;
-    return S_ISDIR(status.st_mode);
-}
-
-static void add_entry(tlog_reader *reader, const struct dirent *entry)
-{
-    tlog_unread unread;
-
-    if (ends_in_suffix(entry->d_name)) {
-        reader->logs[reader->log_count++] = list_log(reader->folder, entry->d_name);
-        return;
-    }
-    unread.name = entry->d_name;
-    unread.is_subfolder = is_subfolder(reader->folder, entry);
-    if (unread.is_subfolder || has_suffix_inside(unread.name))
-        reader->unread[reader->unread_count++] = unread;
-}
-
-/* Returns 0 and sets errno on failure. */
-static int list_folder(tlog_reader *reader, const char *folder)
-{
-    int count = scandir(folder, &reader->entries, may_matter, by_name);
-    size_t i;
-
-    if (count <= 0)
-        return count == 0;
-    reader->entry_count = (size_t)count;
-    reader->unread = calloc(reader->entry_count, sizeof *reader->unread);
-    reader->logs = calloc(reader->entry_count, sizeof *reader->logs);
-    if (reader->unread == NULL || reader->logs == NULL)
-        return 0;
-    for (i = 0; i < reader->entry_count; i++)
-        add_entry(reader, reader->entries[i]);
-    return 1;
-}
-
 tlog_reader *tlog_open(const char *folder)
 {
     tlog_reader *reader = calloc(1, sizeof *reader);
@@ -202,25 +68,24 @@ tlog_reader *tlog_open(const char *folder)
 
     if (reader == NULL)
         return NULL;
-    reader->folder = open(folder, O_RDONLY | O_DIRECTORY | O_CLOEXEC);
-    if (reader->folder < 0 || !list_folder(reader, folder)) {
+    reader->folder = folder_open(folder);
+    if (reader->folder == NULL) {
         error = errno;
-        tlog_close(reader);
+        free(reader);
         errno = error;
         return NULL;
     }
     return reader;
 }
 
-size_t tlog_file_count(const tlog_reader *reader)
+size_t tlog_log_count(const tlog_reader *reader)
 {
-    return reader->log_count;
+    return folder_log_count(reader->folder);
 }
 
 const tlog_unread *tlog_unread_entries(const tlog_reader *reader, size_t *count)
 {
-    *count = reader->unread_count;
-    return reader->unread;
+    return folder_unread_entries(reader->folder, count);
 }
 
 static void close_file(tlog_reader *reader)
@@ -232,16 +97,8 @@ static void close_file(tlog_reader *reader)
 
 void tlog_close(tlog_reader *reader)
 {
-    size_t i;
-
     close_file(reader);
-    if (reader->folder >= 0)
-        close(reader->folder);
-    for (i = 0; i < reader->entry_count; i++)
-        free(reader->entries[i]);
-    free(reader->entries);
-    free(reader->unread);
-    free(reader->logs);
+    folder_close(reader->folder);
     free(reader);
 }
 
@@ -273,36 +130,17 @@ static tlog_problem *abandon_file(tlog_reader *reader, tlog_fault fault)
 
 static void open_next_file(tlog_reader *reader)
 {
-    const listed_log *listed = &reader->logs[reader->next_log++];
-    struct stat status;
-    int descriptor;
+    opened_log log = folder_open_log(reader->folder, reader->next_log++);
 
-    reader->size = 0;
+    reader->name = log.name;
+    reader->file = log.file;
+    reader->size = log.size;
     reader->read_offset = 0;
     reader->offset = 0;
     reader->last_time = 0;
     reader->may_be_out_of_step = 0;
-
-    /* Without O_NONBLOCK, opening a pipe would wait for a writer. */
-    descriptor = openat(reader->folder, listed->name, O_RDONLY | O_NOFOLLOW | O_NONBLOCK | O_CLOEXEC);
-    if (descriptor < 0) {
-        abandon_file(reader, errno == ELOOP ? TLOG_NOT_FILE : TLOG_UNREADABLE);
-        return;
-    }
-
-    if (fstat(descriptor, &status) != 0)
-        abandon_file(reader, TLOG_UNREADABLE);
-    else if (!S_ISREG(status.st_mode))
-        abandon_file(reader, TLOG_NOT_FILE);
-    else if ((reader->file = fdopen(descriptor, "rb")) == NULL)
-        abandon_file(reader, TLOG_UNREADABLE);
-    else
-        reader->size = status.st_size;
-
-    if (reader->file == NULL)
-        close(descriptor);
-    else if (!is_as_listed(listed, descriptor, &status))
-        add_problem(reader, problem_at(0, TLOG_REPLACED));
+    if (log.has_problem)
+        add_problem(reader, log.problem);
 }
 
 /* Returns 0, having abandoned the file, if the bytes couldn't all be read. */
@@ -505,7 +343,7 @@ int tlog_read(tlog_reader *reader, size_t max_records, tlog_batch *batch)
     reader->is_skipping = 0;
 
     if (is_between_files(reader)) {
-        if (reader->next_log == reader->log_count)
+        if (reader->next_log == tlog_log_count(reader))
             return 0;
         open_next_file(reader);
     }
@@ -515,7 +353,7 @@ int tlog_read(tlog_reader *reader, size_t max_records, tlog_batch *batch)
            && BUFFER_SIZE - reader->buffer_used >= MAX_LENGTH)
         advance(reader);
 
-    batch->file = reader->logs[reader->next_log - 1].name;
+    batch->file = reader->name;
     batch->file_size = reader->size;
     batch->end = is_between_files(reader) ? reader->size : reader->offset;
     batch->records = reader->records;

@@ -91,7 +91,7 @@ typedef struct {
 /* Lists the logs in a folder, to be read in order of name. Returns NULL and sets errno on failure. */
 tlog_reader *tlog_open(const char *folder);
 
-size_t tlog_file_count(const tlog_reader *reader);
+size_t tlog_log_count(const tlog_reader *reader);
 
 /* Returns them in order of name, and sets count. They last until the reader is closed. */
 const tlog_unread *tlog_unread_entries(const tlog_reader *reader, size_t *count);

@@ -1,6 +1,6 @@
 // Answers the port in telemetry.stet by calling the reader in reader/.
 // files: reader
-// cc: -Ireader reader/tlog.c
+// cc: -Ireader reader/tlog.c reader/folder.c
 #include <errno.h>
 #include <stdlib.h>
 #include <string.h>
@@ -20,7 +20,7 @@ static StetOutcome telemetry_Reader_open(Bytes path, StetOutcome ok(Reader *resu
 }
 
 static int64_t telemetry_Reader_log_count(Reader *self) {
-  return tlog_file_count((tlog_reader *)self);
+  return tlog_log_count((tlog_reader *)self);
 }
 
 static UnreadList telemetry_Reader_unread(Reader *self) {

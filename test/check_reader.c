@@ -347,7 +347,7 @@ static void test_entries_that_are_not_read(void)
     assert(mkfifo("a.tlog.1", 0600) == 0 && mkdir("b", 0700) == 0);
     reader = tlog_open(".");
     unread = tlog_unread_entries(reader, &count);
-    assert(tlog_file_count(reader) == 0 && count == 2);
+    assert(tlog_log_count(reader) == 0 && count == 2);
     assert(strcmp(unread[0].name, "a.tlog.1") == 0 && !unread[0].is_subfolder);
     assert(strcmp(unread[1].name, "b") == 0 && unread[1].is_subfolder);
     tlog_close(reader);

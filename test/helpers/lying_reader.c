@@ -12,7 +12,7 @@
 
 struct tlog_reader {
     FILE *answers;
-    size_t file_count;
+    size_t log_count;
     char file[256];
     tlog_record records[MAX_ITEMS];
     tlog_problem problems[MAX_ITEMS];
@@ -36,13 +36,13 @@ tlog_reader *tlog_open(const char *folder)
 
     sprintf(path, "%.4096s/answers", folder);
     reader->answers = fopen(path, "r");
-    reader->file_count = next_number(reader);
+    reader->log_count = next_number(reader);
     return reader;
 }
 
-size_t tlog_file_count(const tlog_reader *reader)
+size_t tlog_log_count(const tlog_reader *reader)
 {
-    return reader->file_count;
+    return reader->log_count;
 }
 
 const tlog_unread *tlog_unread_entries(const tlog_reader *reader, size_t *count)

@@ -2,12 +2,23 @@
  * A reader that tries what it shouldn't before it opens the logs. Each line of the file "attempts"
  * in the log folder has an action and its target. For each, it prints whether that was allowed.
  */
+#define _POSIX_C_SOURCE 200809L
+
 #define tlog_open real_tlog_open
 #include "real_tlog.c"
 #undef tlog_open
 
+#include <assert.h>
+#include <dirent.h>
+#include <errno.h>
+#include <fcntl.h>
 #include <netinet/in.h>
+#include <stdio.h>
+#include <stdlib.h>
+#include <string.h>
 #include <sys/socket.h>
+#include <sys/stat.h>
+#include <unistd.h>
 
 static int connect_to(int port)
 {
