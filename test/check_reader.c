@@ -96,18 +96,21 @@ static void test_largest_frames(void)
     assert(found.records == 100 && found.problems == 0);
 }
 
-static void test_most_problems_in_a_batch(void)
+/* A damaged frame comes before each record, and the last run may or may not have one after it. */
+static void test_most_problems_in_a_batch(size_t records)
 {
     FILE *file = fopen("new", "wb");
     tlog_reader *reader;
     totals found;
-    int i;
+    size_t i;
 
-    for (i = 0; i < TLOG_MAX_BATCH - 1; i++) {
+    for (i = 0; i < records; i++) {
         put_frame(file, UINT64_MAX, 0);
         put_frame(file, i, 0);
     }
-    put_number(file, 0, 5); /* Two empty frames, and half of a length. */
+    if (records < TLOG_MAX_BATCH)
+        put_number(file, 0, 4); /* Two empty frames. */
+    put_number(file, 0, 1);     /* Half of a length. */
     fclose(file);
 
     /* It takes the place of a log that was listed, which is one more problem. */
@@ -115,7 +118,7 @@ static void test_most_problems_in_a_batch(void)
     reader = tlog_open(".");
     assert(rename("new", "a.tlog") == 0);
     found = finish(reader, TLOG_MAX_BATCH, 0);
-    assert(found.records == TLOG_MAX_BATCH - 1 && found.problems == TLOG_MAX_BATCH + 2);
+    assert(found.records == records && found.problems == TLOG_MAX_BATCH + 2);
 }
 
 /* Gives a file of 1,000 frames a new size after its first has been read. */
@@ -374,7 +377,8 @@ int main(void)
     assert(tlog_open("missing") == NULL && errno == ENOENT);
     test_cut_at_every_byte();
     test_largest_frames();
-    test_most_problems_in_a_batch();
+    test_most_problems_in_a_batch(TLOG_MAX_BATCH - 1);
+    test_most_problems_in_a_batch(TLOG_MAX_BATCH);
     test_files_that_change();
     test_read_that_fails();
     test_jump_wherever_a_batch_ends();
