@@ -6,10 +6,10 @@
 #include <stdlib.h>
 #include <string.h>
 
+#include "damage.h"
 #include "folder.h"
 #include "frames.h"
 
-#define MAX_TIME UINT64_C(253402300799999)
 #define BUFFER_SIZE (1024 * 1024)
 
 /* The memory of the current batch. */
@@ -38,8 +38,6 @@ struct tlog_reader {
     frame_queue *frames;
     const frame *current; /* The next frame to be judged, or NULL between logs. */
     uint64_t last_time;   /* That of the log's last record, or 0. */
-    int may_be_out_of_step; /* Whether a frame has been too short since the file's last record. */
-    int is_skipping;
 
     batch_store store;
 };
@@ -84,79 +82,43 @@ static void open_next_log(tlog_reader *reader)
     reader->size = log.size;
     reader->current = frames_start(reader->frames, log.file, log.size);
     reader->last_time = 0;
-    reader->may_be_out_of_step = 0;
 }
 
-/* Counts the current frame in the run of skipped frames that's under way. */
-static void extend_run(tlog_reader *reader)
+static void take_record(tlog_reader *reader)
 {
-    tlog_problem *run;
-
-    assert(reader->is_skipping);
-    run = &reader->store.problems[reader->store.problem_count - 1];
-    run->frames_skipped++;
-    run->bytes_skipped += reader->current->size;
+    add_record(&reader->store, reader->current);
+    reader->last_time = reader->current->time;
+    reader->current = frames_advance(reader->frames);
 }
 
-static void skip_frame(tlog_reader *reader, tlog_fault fault)
+/* Whether the current frame belongs to a run of skipped frames that has reached it. */
+static int continues_run(const tlog_reader *reader, int run_has_short_frame)
 {
-    if (!reader->is_skipping) {
-        tlog_problem first = {0};
+    tlog_fault fault;
 
-        first.fault = fault;
-        first.offset = reader->current->offset;
-        first.time = reader->current->time;
-        first.vehicle = reader->current->vehicle;
-        add_problem(&reader->store, &first);
-    }
-    reader->is_skipping = 1;
-    extend_run(reader);
+    if (reader->current == NULL)
+        return 0;
+    return find_fault(reader->current, reader->last_time, &fault)
+           || (run_has_short_frame && !is_confirmed(reader->current));
 }
 
-static int jumps_ahead(const frame *judged, uint64_t last_time)
+/* Skips the current frame, which has this fault, and all the others before the log's next record. */
+static void skip_run(tlog_reader *reader, tlog_fault fault)
 {
-    const frame *later = judged;
-    int i;
+    tlog_problem run = {0};
+    int has_short_frame = 0;
 
-    for (i = 0; i < LOOK_AHEAD; i++) {
-        later = later->next;
-        if (later == NULL || later->is_too_short || later->time >= judged->time || later->time < last_time)
-            return 0;
-    }
-    return 1;
-}
-
-static int is_confirmed(const frame *judged)
-{
-    const frame *next = judged->next;
-
-    if (next == NULL)
-        return judged->ends_file;
-    return !next->is_too_short && next->time >= judged->time && next->time <= MAX_TIME;
-}
-
-/* Adds the current frame to the batch, as a record or as damage. */
-static void judge_frame(tlog_reader *reader)
-{
-    const frame *current = reader->current;
-
-    if (current->is_too_short) {
-        skip_frame(reader, TLOG_TOO_SHORT);
-        reader->may_be_out_of_step = 1;
-    } else if (current->time > MAX_TIME) {
-        skip_frame(reader, TLOG_BAD_TIME);
-    } else if (current->time < reader->last_time) {
-        skip_frame(reader, TLOG_BACKWARD);
-    } else if (jumps_ahead(current, reader->last_time)) {
-        skip_frame(reader, TLOG_JUMPS_AHEAD);
-    } else if (reader->may_be_out_of_step && !is_confirmed(current)) {
-        extend_run(reader);
-    } else {
-        add_record(&reader->store, current);
-        reader->last_time = current->time;
-        reader->may_be_out_of_step = 0;
-        reader->is_skipping = 0;
-    }
+    run.fault = fault;
+    run.offset = reader->current->offset;
+    run.time = reader->current->time;
+    run.vehicle = reader->current->vehicle;
+    do {
+        has_short_frame |= reader->current->is_too_short;
+        run.frames_skipped++;
+        run.bytes_skipped += reader->current->size;
+        reader->current = frames_advance(reader->frames);
+    } while (continues_run(reader, has_short_frame));
+    add_problem(&reader->store, &run);
 }
 
 tlog_reader *tlog_open(const char *folder)
@@ -191,7 +153,6 @@ int tlog_read(tlog_reader *reader, size_t max_records, tlog_batch *batch)
 
     assert(max_records >= 1 && max_records <= TLOG_MAX_BATCH);
     clear_store(store);
-    reader->is_skipping = 0;
 
     if (reader->current == NULL) {
         if (reader->next_log == tlog_log_count(reader))
@@ -199,10 +160,13 @@ int tlog_read(tlog_reader *reader, size_t max_records, tlog_batch *batch)
         open_next_log(reader);
     }
 
-    /* Only a record can fill a batch, so a run of skipped frames is never split between two. */
     while (reader->current != NULL && has_room(store, max_records)) {
-        judge_frame(reader);
-        reader->current = frames_advance(reader->frames);
+        tlog_fault fault;
+
+        if (find_fault(reader->current, reader->last_time, &fault))
+            skip_run(reader, fault);
+        else
+            take_record(reader);
     }
     if (reader->current == NULL && frames_ending(reader->frames) != NULL)
         add_problem(store, frames_ending(reader->frames));

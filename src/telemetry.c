@@ -1,6 +1,6 @@
 // Answers the port in telemetry.stet by calling the reader in reader/.
 // files: reader
-// cc: -Ireader reader/tlog.c reader/folder.c reader/frames.c
+// cc: -Ireader reader/tlog.c reader/damage.c reader/folder.c reader/frames.c
 #include <errno.h>
 #include <stdlib.h>
 #include <string.h>
