@@ -1,3 +1,5 @@
+#define _POSIX_C_SOURCE 200809L
+
 #include "frames.h"
 
 #include <errno.h>
@@ -55,13 +57,20 @@ static tlog_problem *abandon_file(frame_queue *queue, tlog_fault fault)
     return &queue->ending;
 }
 
-/* Returns 0, having abandoned the file, if the bytes couldn't all be read. */
-static int read_bytes(frame_queue *queue, unsigned char *into, size_t count)
+/* Returns 0 if the two bytes couldn't both be read. For so few, this is much quicker than fread. */
+static int read_length(FILE *file, uint16_t *length)
 {
-    if (fread(into, 1, count, queue->file) == count)
-        return 1;
+    int low, high;
+
+    if ((low = getc_unlocked(file)) == EOF || (high = getc_unlocked(file)) == EOF)
+        return 0;
+    *length = (uint16_t)(high << 8 | low);
+    return 1;
+}
+
+static void abandon_after_short_read(frame_queue *queue)
+{
     abandon_file(queue, ferror(queue->file) ? TLOG_UNREADABLE : TLOG_SHRANK);
-    return 0;
 }
 
 static uint64_t little_endian(const unsigned char *bytes, int count)
@@ -93,7 +102,6 @@ static frame decode(const unsigned char *body, size_t length, int64_t offset, in
 /* Adds the file's next frame to the queue, or else closes the file. */
 static void read_frame(frame_queue *queue)
 {
-    unsigned char prefix[LENGTH_SIZE];
     slot *added = slot_at(queue, queue->count);
     int64_t bytes_left = queue->size - queue->read_offset;
     uint16_t length;
@@ -106,10 +114,11 @@ static void read_frame(frame_queue *queue)
         abandon_file(queue, TLOG_CUT_LENGTH);
         return;
     }
-    if (!read_bytes(queue, prefix, LENGTH_SIZE))
+    if (!read_length(queue->file, &length)) {
+        abandon_after_short_read(queue);
         return;
+    }
 
-    length = (uint16_t)little_endian(prefix, LENGTH_SIZE);
     bytes_left -= LENGTH_SIZE;
     if (length > bytes_left) {
         tlog_problem *problem = abandon_file(queue, TLOG_OVERRUN);
@@ -118,8 +127,10 @@ static void read_frame(frame_queue *queue)
         problem->bytes_left = bytes_left;
         return;
     }
-    if (!read_bytes(queue, added->body, length))
+    if (fread(added->body, 1, length, queue->file) != length) {
+        abandon_after_short_read(queue);
         return;
+    }
 
     added->decoded = decode(added->body, length, queue->read_offset, queue->size);
     if (queue->count > 0)
