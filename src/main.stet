@@ -6,9 +6,10 @@ import random
 import system
 import ./choice { Choice }
 import ./priority
-import ./report { Sourced }
+import ./report
 import ./sample { Capacity }
 import ./samples { Plan, Samples }
+import ./sourced_record { Sourced }
 import ./telemetry
 import ./when { When }
 

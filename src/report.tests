@@ -1,18 +1,10 @@
+import ./telemetry { Record }
 import ./when { When }
 
-fn sourced(file: Str, offset: Size, at: u32) -> Sourced {
-  Sourced {
-    file: file.bytes,
-    record: Record { offset, time: at, vehicle: 17, payload: "rpm=900".bytes },
-  }
-}
-
-expect record_line(sourced("a.tlog", 28, 1500))
-  == "1970-01-01T00:00:01.500Z\t17\ta.tlog:28\trpm=900\n"
-
-test "records are ordered by time, then by file, then by offset" {
-  ordered = [sourced("c", 9, 1), sourced("a", 9, 2), sourced("b", 2, 2), sourced("b", 10, 2)]
-  expect oldest_first(ordered.reversed()) == ordered
+test "a row has the time, the vehicle, the place and the payload" {
+  record = Record { offset: 28, time: 1500, vehicle: 17, payload: "rpm=900".bytes }
+  expect record_line(Sourced { file: "a.tlog".bytes, record })
+    == "1970-01-01T00:00:01.500Z\t17\ta.tlog:28\trpm=900\n"
 }
 
 expect escaped([0, '\t', '\n', 0x1b, ' ', '~', 0x7f, 0xff, '\\']) == `\x00\x09\x0a\x1b ~\x7f\xff\\`

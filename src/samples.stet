@@ -1,8 +1,8 @@
 // A run's samples: one for each vehicle, or else one for all of them.
 import ./choice { Choice, Miss, is_chosen }
 import ./priority { HalfLife, Luck }
-import ./report { Sourced }
 import ./sample { Candidate, Capacity, Sample }
+import ./sourced_record { Sourced, oldest_first }
 
 pub data Plan { choice: Choice, is_per_vehicle: Bool, size: Capacity, half_life: HalfLife }
 
@@ -109,7 +109,7 @@ fn rows_of(kept: Sample<Sourced>) -> List<Sourced> {
     any candidate in kept.offered { identical(candidate.item, row) }
   }
 
-  report.oldest_first(kept.items())
+  oldest_first(kept.items())
 }
 
 pub fn Samples.misses(self) -> List<Miss> {
