@@ -8,7 +8,7 @@ import ./choice { Choice }
 import ./priority
 import ./report
 import ./sample { Capacity }
-import ./samples { Plan, Samples }
+import ./sample_set { Plan, SampleSet }
 import ./sourced_record { Sourced }
 import ./telemetry
 import ./when { When }
@@ -56,7 +56,7 @@ data Drawn { records: List<Sourced>, had_problems: Bool }
 // Offers every chosen record in the folder to a sample, and reports each problem as it's found.
 // Then it says which of the choices matched nothing.
 fn draw(folder: grants.Readable, plan: Plan, seed: u64) -> Drawn {
-  var kept = Samples.new(plan), rng = random.new(seed), had_problems = false
+  var kept = SampleSet.new(plan), rng = random.new(seed), had_problems = false
   telemetry.each_batch(folder, telemetry.max_batch_size, note_unread, batch => {
     for record in batch.records {
       // Every record draws its luck, chosen or not, so that the choice changes no priority.

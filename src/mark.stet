@@ -3,9 +3,9 @@
 import ./priority { Time }
 import ./telemetry { Batch, Problem, Record }
 
-// A frame's length takes 2 bytes, and a record's time and vehicle take 12 more.
+// A frame has its length, then a header with the time and the vehicle, and then its payload.
 const length_size = 2
-const header_size = 14
+const header_size = 12
 
 pub data Mark {
   logs_left: Int,  // How many files come after this one.
@@ -156,7 +156,9 @@ spec fn is_about(problem: Problem, byte: Int) -> Bool {
   }
 }
 
-fn record_end(record: Record) -> Int { record.offset + header_size + record.payload.size }
+fn record_end(record: Record) -> Int {
+  record.offset + length_size + header_size + record.payload.size
+}
 
 fn problem_end(problem: Problem, file_size: Size) -> Int {
   match problem.fault {

@@ -6,7 +6,7 @@ import ./sourced_record { Sourced, oldest_first }
 
 pub data Plan { choice: Choice, is_per_vehicle: Bool, size: Capacity, half_life: HalfLife }
 
-pub type Samples {
+pub type SampleSet {
   plan: Plan,
   combined: Sample<Sourced>,  // The one sample, which is empty if each vehicle has its own.
   by_vehicle: Map<u32, Sample<Sourced>>,
@@ -53,10 +53,10 @@ spec fn is_sample_of(kept: Sample<Sourced>, offered: [Candidate<Sourced>], plan:
 
 fn Plan.empty_sample(self) -> Sample<Sourced> { Sample.new<Sourced>(@size, @half_life) }
 
-pub fn Samples.new(take plan: Plan) -> Samples {
+pub fn SampleSet.new(take plan: Plan) -> SampleSet {
   claim identical(result.plan, old plan) and result.added.size == 0
 
-  Samples {
+  SampleSet {
     combined: plan.empty_sample(),
     by_vehicle: Map(),
     unseen: plan.choice.vehicles,
@@ -66,7 +66,7 @@ pub fn Samples.new(take plan: Plan) -> Samples {
 }
 
 // Offers a record to the sample that it belongs to, if it's chosen.
-pub fn Samples.add(edit self, take sourced: Sourced, luck: Luck) {
+pub fn SampleSet.add(edit self, take sourced: Sourced, luck: Luck) {
   claim identical(@plan, old @plan)
   claim identical(
     @added,
@@ -93,7 +93,7 @@ pub fn Samples.add(edit self, take sourced: Sourced, luck: Luck) {
 }
 
 // Returns what the samples hold, in order of vehicle number, and each oldest first.
-pub fn Samples.rows(self) -> List<Sourced> {
+pub fn SampleSet.rows(self) -> List<Sourced> {
   // Nothing is printed that wasn't read, or wasn't asked for.
   claim every row in result {
     is_chosen(row.record, @plan.choice)
@@ -112,7 +112,7 @@ fn rows_of(kept: Sample<Sourced>) -> List<Sourced> {
   oldest_first(kept.items())
 }
 
-pub fn Samples.misses(self) -> List<Miss> {
+pub fn SampleSet.misses(self) -> List<Miss> {
   claim every vehicle: u32 {
     result.has(:vehicle(vehicle))
       == (@plan.choice.vehicles.has(vehicle) and not has_chosen(vehicle, @added, @plan))
