@@ -1,13 +1,13 @@
 // Which records are sampled.
-import ./priority { Time }
 import ./telemetry { Record }
+import ./timestamp { Time, max_time }
 
 // If no vehicles are named, any will do.
 pub data Choice { vehicles: Set<u32> = Set(), from: Time? = none, until: Time? = none }
 
 pub spec fn is_chosen(record: Record, choice: Choice) -> Bool {
   (choice.vehicles.size == 0 or choice.vehicles.has(record.vehicle))
-    and (choice.from else 0) <= record.time < (choice.until else priority.max_time + 1)
+    and (choice.from else 0) <= record.time < (choice.until else max_time + 1)
 }
 
 pub fn Choice.includes(self, record: Record) -> Bool {

@@ -1,7 +1,7 @@
 // The checks on the C reader's answers. Each batch is checked against a mark, which says how far
 // the batches before it have got.
-import ./priority { Time }
 import ./telemetry { Batch, Problem, Record }
+import ./timestamp { Time }
 
 // A frame has its length, then a header with the time and the vehicle, and then its payload.
 const length_size = 2

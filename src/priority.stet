@@ -5,13 +5,10 @@
 // is then the same as drawing records one at a time, each with a chance in proportion to its
 // weight (Efraimidis and Spirakis, 2006). As a logarithm, that's the sum of two terms: the number
 // of half-lives since the landmark, and the record's luck.
+import ./timestamp { Time, max_time }
 
 // The fixed-point number 1.0, which stands for a factor of two.
 pub const one = 1 << 24
-
-// Milliseconds since 1970 in UTC, up to the end of the year 9999.
-pub const max_time = 253_402_300_799_999
-pub type Time = Int where 0 <= it <= max_time
 
 // In milliseconds. Outside these limits, the arithmetic wouldn't fit in 64 bits.
 const min_half_life = 1000

@@ -1,10 +1,9 @@
 // What the command prints. Whatever comes from a log is escaped, so that it can't break a line or
 // control the terminal.
-import time
 import ./choice { Miss }
-import ./priority { Time }
 import ./sourced_record { Sourced }
 import ./telemetry { Damage, Fault, Header, Problem, Unread }
+import ./timestamp { Time, time_text }
 
 pub fn record_line(sourced: Sourced) -> Text {
   record = sourced.record
@@ -27,8 +26,6 @@ pub fn miss_message(miss: Miss) -> Text {
     :period => "no records chosen"
   }
 }
-
-fn time_text(at: Time) -> Text { time.format_ms(Moment.from_ms(at)) }
 
 fn place(file: [u8], offset: Size) -> Text { "{escaped(file)}:{offset}" }
 

@@ -1,5 +1,6 @@
 // A fixed-size sample that holds the items with the highest priorities seen so far.
-import ./priority { HalfLife, Landmark, Luck, Time }
+import ./priority { HalfLife, Landmark, Luck }
+import ./timestamp { Time }
 
 pub type Capacity = Int where it >= 1
 

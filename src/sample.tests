@@ -46,7 +46,7 @@ test "a move subtracts the same integer from every priority" {
 }
 
 test "the smallest difference in priority survives the longest move" {
-  expect kept(2, [(0, 1), (priority.max_time, 0), (0, 2), (0, 0)]) == [1, 2]
+  expect kept(2, [(0, 1), (timestamp.max_time, 0), (0, 2), (0, 0)]) == [1, 2]
 }
 
 // The logarithm of the priority, worked out in one piece and with no landmark.

@@ -3,8 +3,8 @@ import glue
 import grants
 import system
 import ./mark { Mark }
-import ./priority { Time }
 import ./progress { Progress }
+import ./timestamp { Time }
 
 // `offset` is where the record's frame starts in its file.
 pub data Record { offset: Size, time: Time, vehicle: u32, payload: List<u8> }

@@ -35,14 +35,14 @@ test "every record is returned once, whatever the size of a batch" {
       "c.tlog",
       Record { offset: 0, time: 2000, vehicle: 0xffff_ffff, payload: [0, 255, 27, 92, 10] },
     ),
-    ("c.tlog", Record { offset: 19, time: priority.max_time, vehicle: 2, payload: "last".bytes }),
+    ("c.tlog", Record { offset: 19, time: timestamp.max_time, vehicle: 2, payload: "last".bytes }),
   ]
 }
 
 test "damage is reported, and the records around it are returned" {
   found = read_all(grants.readable("testdata/damaged"), each(1, 2, max_batch_size))
   expect found.records.map(((_, record)) => record.time) == [1000, 3000, 4000, 5000]
-  too_late = Header { time: priority.max_time + 1, vehicle: 3 }
+  too_late = Header { time: timestamp.max_time + 1, vehicle: 3 }
   expect found.problems == [
     ("a.tlog", Problem { offset: 14, fault: :overrun(length: 19, bytes_left: 18) }),
     ("b.tlog", Problem { offset: 14, fault: :cut_length }),

@@ -1,11 +1,11 @@
 // A time as it's typed on the command line.
 import time
-import ./priority { Time }
+import ./timestamp { Time, time_text }
 
 pub data When { time: Time }
 
 pub When is Shown {
-  fn text(self) -> Text { time.format_ms(Moment.from_ms(@time)) }
+  fn text(self) -> Text { time_text(@time) }
 }
 
 pub When is FromText {
