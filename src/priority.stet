@@ -10,9 +10,10 @@ import ./timestamp { Time, max_time }
 // The fixed-point number 1.0, which stands for a factor of two.
 pub const one = 1 << 24
 
-// In milliseconds. Outside these limits, the arithmetic wouldn't fit in 64 bits.
-const min_half_life = 1000
-const max_half_life = 3650 * 24 * 60 * 60 * 1000
+// In milliseconds. Outside these limits, the arithmetic wouldn't fit in 64 bits. The message for a
+// bad --half-life spells them out.
+pub const min_half_life = 1000
+pub const max_half_life = 3650 * 24 * 60 * 60 * 1000
 pub type HalfLife = Int where min_half_life <= it <= max_half_life
 
 // A landmark is a whole number of half-lives since 1970. Moving it therefore changes every priority
