@@ -3,12 +3,9 @@ import system { FakeEnv, FakeLog, FakeStdout }
 
 with Env = FakeEnv.new(), Log = FakeLog.new(), Stdout, Console = FakeStdout.new()
 
-// Every run on testdata/clean says this.
-const backup_line = "telemetry-sample: c.tlog.bak: not read, since its name doesn't end in .tlog"
-
 test "a sample with room for everything prints it all, oldest first" {
   Env.arguments = ["testdata/clean"]
-  expect main() == 0 and Log.lines == [backup_line]
+  expect main() == 0 and Log.lines == []
   expect Stdout.out.lines() == [
     "1970-01-01T00:00:01.000Z\t1\ta.tlog:0\tstart",
     "1970-01-01T00:00:02.000Z\t4294967295\tc.tlog:0\t\\x00\\xff\\x1b\\\\\\x0a",
@@ -16,6 +13,13 @@ test "a sample with room for everything prints it all, oldest first" {
     "1970-01-01T00:00:03.000Z\t1\ta.tlog:33\tstop",
     "9999-12-31T23:59:59.999Z\t2\tc.tlog:19\tlast",
   ]
+}
+
+test "a backup of a log is named but not read, and the run still succeeds" {
+  Env.arguments = ["testdata/with_backup", each("--size=20", "--vehicle=1")]
+  expect main() == 0 and Stdout.out == "1970-01-01T00:00:01.000Z\t1\ta.tlog:0\t\n"
+  expect Log.lines
+    == ["telemetry-sample: a.tlog.bak: not read, since its name doesn't end in .tlog"]
 }
 
 test "damage is reported, and the rest is still sampled" {
@@ -83,7 +87,7 @@ test "a vehicle number with a sign is refused" {
 
 test "the highest vehicle number can be chosen, with or without leading zeros" {
   Env.arguments = ["testdata/clean", "--vehicle", each("4294967295", "004294967295")]
-  expect main() == 0 and Log.lines == [backup_line]
+  expect main() == 0 and Log.lines == []
   expect Stdout.out.lines().map(line => line.split('\t').get(2)) == ["c.tlog:0"]
 }
 
@@ -180,6 +184,6 @@ test "vehicles with no chosen record are named once each, in order, after the da
 
 test "a vehicle whose chosen records weren't drawn isn't said to have none" {
   Env.arguments = ["testdata/clean", "--vehicle=1", "--vehicle=2", "--size=1"]
-  expect main() == 0 and Log.lines == [backup_line]
+  expect main() == 0 and Log.lines == []
   expect Stdout.out == "9999-12-31T23:59:59.999Z\t2\tc.tlog:19\tlast\n"
 }

@@ -25,8 +25,7 @@ fn read_all(folder: grants.Readable, max_records: BatchSize) -> Found {
 
 test "every record is returned once, whatever the size of a batch" {
   found = read_all(grants.readable("testdata/clean"), each(1, 2, 3, max_batch_size))
-  expect found.problems == []
-  expect found.unread == [Unread { name: "c.tlog.bak".bytes, is_subfolder: false }]
+  expect found.problems == [] and found.unread == []
   expect found.records == [
     ("a.tlog", Record { offset: 0, time: 1000, vehicle: 1, payload: "start".bytes }),
     ("a.tlog", Record { offset: 19, time: 3000, vehicle: 1, payload: [] }),
@@ -37,6 +36,12 @@ test "every record is returned once, whatever the size of a batch" {
     ),
     ("c.tlog", Record { offset: 19, time: timestamp.max_time, vehicle: 2, payload: "last".bytes }),
   ]
+}
+
+test "an entry that only looks like a log is noted once, and isn't read" {
+  found = read_all(grants.readable("testdata/with_backup"), each(1, max_batch_size))
+  expect found.unread == [Unread { name: "a.tlog.bak".bytes, is_subfolder: false }]
+  expect found.records.map(((file, _)) => file) == ["a.tlog"] and found.problems == []
 }
 
 test "damage is reported, and the records around it are returned" {

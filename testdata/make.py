@@ -29,7 +29,8 @@ logs = {
     "clean/a.tlog": frame(1000, 1, b"start") + frame(3000, 1) + frame(3000, 1, b"stop"),
     "clean/b.tlog": b"",
     "clean/c.tlog": frame(2000, 0xFFFFFFFF, b"\0\xff\x1b\\\n") + frame(MAX_TIME, 2, b"last"),
-    "clean/c.tlog.bak": frame(1, 3, b"not a log"),
+    "with_backup/a.tlog": frame(1000, 1),
+    "with_backup/a.tlog.bak": frame(1, 3, b"not a log"),
     "damaged/a.tlog": frame(1000, 1) + frame(2000, 1, b"cut off")[:-1],
     "damaged/b.tlog": frame(3000, 2) + b"\x0c",
     "damaged/c.tlog": frame(MAX_TIME + 1, 3) + frame(4000, 3) + b"\x0b\0" + bytes(11 + 4) + frame(5000, 3),
