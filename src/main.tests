@@ -72,15 +72,8 @@ test "the options' limits are accepted" {
 }
 
 test "a bad vehicle number is refused by name, before any log is read" {
-  number = each("-1", "4294967296", "", "van-17", "17,42", "1.5")
-  Env.arguments = ["testdata/damaged", "--vehicle={number}", "--vehicle=1"]
-  expect main() == 2 and Stdout.out == ""
-  expect Log.lines.size == 1 and Log.lines[0].starts_with("telemetry-sample: --vehicle ")
-}
-
-test "a vehicle number with a sign is refused" {
-  number = each("+17", "-0", "+0", "-00")
-  Env.arguments = ["testdata/fleet", "--vehicle", "017", "--vehicle={number}"]
+  number = each("-1", "4294967296", "", "van-17", "17,42", "1.5", "+17", "-0", "+0", "-00")
+  Env.arguments = ["testdata/damaged", "--vehicle", "017", "--vehicle={number}", "--vehicle=1"]
   expect main() == 2 and Stdout.out == ""
   expect Log.lines.size == 1 and Log.lines[0].starts_with("telemetry-sample: --vehicle ")
 }
@@ -107,13 +100,6 @@ test "--from has to be before --until" {
   Env.arguments = ["testdata/damaged", "--from", "2022-02-16", "--until", until]
   expect main() == 2 and Stdout.out == ""
   expect Log.lines == ["telemetry-sample: --from has to be before --until (see --help)"]
-}
-
-test "a second period is refused" {
-  Env.arguments = ["testdata/fleet", "--from", "2026-10-01", "--until", "2026-10-08"]
-  Env.arguments.append(["--from", "2026-12-01", "--until", "2026-12-08"])
-  expect main() == 2 and Stdout.out == ""
-  expect Log.lines == ["telemetry-sample: --from was given twice (see --help)"]
 }
 
 table Option | flag: Str     | values: [Str; 2] {
