@@ -14,6 +14,17 @@
 
 #include "tlog.h"
 
+#define LENGTH_SIZE 2
+#define HEADER_SIZE 12
+#define BARE_FRAME (LENGTH_SIZE + HEADER_SIZE) /* The size of a record's frame that has no payload. */
+#define EMPTY_FRAME LENGTH_SIZE                /* The size of a frame whose length is 0. */
+
+/* With frames of this size, a change well ahead of the reader is beyond what stdio has fetched. */
+#define BIG_FRAME 10000
+
+#define NOWHERE (-1)
+#define WRONG_TIME 1000
+
 static void put_number(FILE *file, uint64_t value, int size)
 {
     for (; size > 0; size--, value >>= 8)
@@ -22,11 +33,39 @@ static void put_number(FILE *file, uint64_t value, int size)
 
 static void put_frame(FILE *file, uint64_t time, size_t payload_size)
 {
-    put_number(file, 12 + payload_size, 2);
+    put_number(file, HEADER_SIZE + payload_size, LENGTH_SIZE);
     put_number(file, time, 8);
     put_number(file, 7, 4);
     while (payload_size-- > 0)
         putc((int)(time & 255), file);
+}
+
+/*
+ * Writes a.tlog with `count` big frames, whose times are 0, 1, 2 and so on. But the one at position
+ * `wrong` has WRONG_TIME and is left out of that series, and an empty frame comes before the one at
+ * position `empty`.
+ */
+static void write_big_frames(int count, int wrong, int empty)
+{
+    FILE *file = fopen("a.tlog", "wb");
+    int position, time = 0;
+
+    for (position = 0; position < count; position++) {
+        if (position == empty)
+            put_number(file, 0, EMPTY_FRAME);
+        put_frame(file, position == wrong ? WRONG_TIME : time++, BIG_FRAME - BARE_FRAME);
+    }
+    fclose(file);
+}
+
+/* Returns a reader that has a.tlog open, and has returned its first record. */
+static tlog_reader *start_reading(void)
+{
+    tlog_reader *reader = tlog_open(".");
+    tlog_batch batch;
+
+    assert(tlog_read(reader, 1, &batch));
+    return reader;
 }
 
 typedef struct {
@@ -90,7 +129,7 @@ static void test_largest_frames(void)
     int i;
 
     for (i = 0; i < 100; i++)
-        put_frame(file, i, 65535 - 12);
+        put_frame(file, i, 65535 - HEADER_SIZE);
     fclose(file);
     found = finish(tlog_open("."), TLOG_MAX_BATCH, 0);
     assert(found.records == 100 && found.problems == 0);
@@ -109,8 +148,8 @@ static void test_most_problems_in_a_batch(size_t records)
         put_frame(file, i, 0);
     }
     if (records < TLOG_MAX_BATCH)
-        put_number(file, 0, 4); /* Two empty frames. */
-    put_number(file, 0, 1);     /* Half of a length. */
+        put_number(file, 0, 2 * EMPTY_FRAME);
+    put_number(file, 0, 1); /* Half of a length. */
     fclose(file);
 
     /* It takes the place of a log that was listed, which is one more problem. */
@@ -124,16 +163,11 @@ static void test_most_problems_in_a_batch(size_t records)
 /* Gives a file of 1,000 frames a new size after its first has been read. */
 static totals read_while_resized(off_t frames)
 {
-    FILE *file = fopen("a.tlog", "wb");
     tlog_reader *reader;
-    tlog_batch batch;
-    int i;
 
-    for (i = 0; i < 1000; i++)
-        put_frame(file, i, 10000 - 14);
-    fclose(file);
-    reader = tlog_open(".");
-    assert(tlog_read(reader, 1, &batch) && truncate("a.tlog", frames * 10000) == 0);
+    write_big_frames(1000, NOWHERE, NOWHERE);
+    reader = start_reading();
+    assert(truncate("a.tlog", frames * BIG_FRAME) == 0);
     return finish(reader, 100, 1);
 }
 
@@ -170,34 +204,19 @@ static int descriptor_of(const char *path)
 /* Reads of a.tlog start to fail once its descriptor is swapped for a folder's. */
 static void test_read_that_fails(void)
 {
-    FILE *file = fopen("a.tlog", "wb");
-    int i, folder = open(".", O_RDONLY);
+    int folder = open(".", O_RDONLY);
     tlog_reader *reader;
-    tlog_batch batch;
     totals found;
 
-    for (i = 0; i < 1000; i++)
-        put_frame(file, i, 10000 - 14);
-    fclose(file);
-    reader = tlog_open(".");
-    assert(tlog_read(reader, 1, &batch) && dup2(folder, descriptor_of("a.tlog")) >= 0);
+    write_big_frames(1000, NOWHERE, NOWHERE);
+    reader = start_reading();
+    assert(dup2(folder, descriptor_of("a.tlog")) >= 0);
 
     /* Frames that stdio has already fetched still come, and the report is of the first that doesn't. */
     found = finish(reader, 100, 1);
-    assert(found.problems == 1 && found.last_problem.offset == (1 + (int64_t)found.records) * 10000);
+    assert(found.problems == 1 && found.last_problem.offset == (1 + (int64_t)found.records) * BIG_FRAME);
     assert(found.last_problem.fault == TLOG_UNREADABLE && found.last_problem.error == EISDIR);
     assert(close(folder) == 0 && unlink("a.tlog") == 0);
-}
-
-/* Writes 100 frames of 10,000 bytes, with a time that's far ahead in one and the rest in order. */
-static void write_with_jump(int wrong)
-{
-    FILE *file = fopen("a.tlog", "wb");
-    int i;
-
-    for (i = 0; i < 100; i++)
-        put_frame(file, i == wrong ? 1000 : i - (i > wrong), 10000 - 14);
-    fclose(file);
 }
 
 static void test_jump_wherever_a_batch_ends(void)
@@ -205,16 +224,17 @@ static void test_jump_wherever_a_batch_ends(void)
     int wrong;
     size_t max_records;
 
-    for (wrong = 0; wrong < 98; wrong++) {
-        write_with_jump(wrong);
+    /* A wrong time in one of the last two frames would be kept. */
+    for (wrong = 0; wrong < 100 - 2; wrong++) {
+        write_big_frames(100, wrong, NOWHERE);
         for (max_records = 1; max_records <= 4; max_records++) {
             totals found = finish(tlog_open("."), max_records, 0);
 
             assert(found.records == 99 && found.problems == 1);
             assert(found.last_problem.fault == TLOG_JUMPS_AHEAD);
-            assert(found.last_problem.offset == wrong * 10000);
+            assert(found.last_problem.offset == wrong * BIG_FRAME);
             assert(found.last_problem.frames_skipped == 1);
-            assert(found.last_problem.time == 1000 && found.last_problem.vehicle == 7);
+            assert(found.last_problem.time == WRONG_TIME && found.last_problem.vehicle == 7);
         }
     }
 }
@@ -231,7 +251,7 @@ static void test_run_has_its_first_time_and_vehicle(void)
         for (i = 0; i < before; i++)
             put_frame(file, i, 0);
         for (i = 0; i < 3; i++) {
-            put_number(file, 12, 2);
+            put_number(file, HEADER_SIZE, LENGTH_SIZE);
             put_number(file, UINT64_MAX - i, 8);
             put_number(file, UINT32_MAX - i, 4);
         }
@@ -242,7 +262,7 @@ static void test_run_has_its_first_time_and_vehicle(void)
             totals found = finish(tlog_open("."), max_records, 0);
 
             assert(found.problems == 1 && found.last_problem.frames_skipped == 3);
-            assert(found.last_problem.offset == before * 14);
+            assert(found.last_problem.offset == before * BARE_FRAME);
             assert(found.last_problem.time == UINT64_MAX && found.last_problem.vehicle == UINT32_MAX);
         }
     }
@@ -254,7 +274,8 @@ static void test_run_has_its_first_time_and_vehicle(void)
  */
 static void test_cut_after_a_wrong_time(void)
 {
-    static const int cuts[] = {1, 2, 9, 10, 14, 9999};
+    /* These keep half of its length, its length, most of its time, its time, its header, and nearly all. */
+    static const int cuts[] = {1, LENGTH_SIZE, LENGTH_SIZE + 7, LENGTH_SIZE + 8, BARE_FRAME, BIG_FRAME - 1};
     tlog_reader *reader;
     tlog_batch batch;
     int frame, cut, is_open;
@@ -262,20 +283,20 @@ static void test_cut_after_a_wrong_time(void)
     for (frame = 51; frame <= 52; frame++)
         for (cut = 0; cut < 6; cut++)
             for (is_open = 0; is_open <= 1; is_open++) {
-                const off_t size = frame * 10000 + cuts[cut];
+                const off_t size = frame * BIG_FRAME + cuts[cut];
                 const tlog_fault fault = is_open ? TLOG_SHRANK : cut == 0 ? TLOG_CUT_LENGTH : TLOG_OVERRUN;
 
-                write_with_jump(50);
+                write_big_frames(100, 50, NOWHERE);
                 assert(is_open || truncate("a.tlog", size) == 0);
-                reader = tlog_open(".");
-                assert(tlog_read(reader, 1, &batch) && truncate("a.tlog", size) == 0);
+                reader = start_reading();
+                assert(truncate("a.tlog", size) == 0);
 
                 assert(tlog_read(reader, TLOG_MAX_BATCH, &batch));
-                assert(batch.record_count == 50 && batch.records[49].time == 1000);
+                assert(batch.record_count == 50 && batch.records[49].time == WRONG_TIME);
                 assert(batch.problem_count == (size_t)frame - 50);
                 assert(frame == 51 || batch.problems[0].fault == TLOG_BACKWARD);
                 assert(batch.problems[frame - 51].fault == fault);
-                assert(batch.problems[frame - 51].offset == frame * 10000);
+                assert(batch.problems[frame - 51].offset == frame * BIG_FRAME);
                 assert(!tlog_read(reader, 1, &batch));
                 tlog_close(reader);
             }
@@ -287,27 +308,22 @@ static void test_cut_after_a_wrong_time(void)
  */
 static void test_cut_after_an_empty_frame(void)
 {
-    static const int cuts[] = {0, 1, 14, 9999, 10000};
-    int cut, i;
+    static const int cuts[] = {0, 1, BARE_FRAME, BIG_FRAME - 1, BIG_FRAME};
+    const off_t last_frame_start = 51 * BIG_FRAME + EMPTY_FRAME;
+    int cut;
     size_t max_records;
 
     for (cut = 0; cut < 5; cut++)
         for (max_records = 1; max_records <= 4; max_records++) {
-            FILE *file = fopen("a.tlog", "wb");
-            const int is_whole = cuts[cut] == 10000;
+            const int is_whole = cuts[cut] == BIG_FRAME;
             tlog_reader *reader;
-            tlog_batch batch;
             totals found;
 
-            for (i = 0; i < 52; i++) {
-                if (i == 50)
-                    put_number(file, 0, 2);
-                put_frame(file, i, 10000 - 14);
-            }
-            fclose(file);
-            reader = tlog_open(".");
-            assert(tlog_read(reader, 1, &batch) && truncate("a.tlog", 510002 + cuts[cut]) == 0);
+            write_big_frames(52, NOWHERE, 50);
+            reader = start_reading();
+            assert(truncate("a.tlog", last_frame_start + cuts[cut]) == 0);
 
+            /* The totals leave out the first record, and the last two are both lost or both kept. */
             found = finish(reader, max_records, 1);
             assert(found.records == (is_whole ? 51 : 49) && found.problems == (is_whole ? 1 : 2));
             assert(found.last_problem.fault == (is_whole ? TLOG_TOO_SHORT : TLOG_SHRANK));
@@ -317,7 +333,7 @@ static void test_cut_after_an_empty_frame(void)
 /* Stet takes the reader's word for a file's size. Most of this file is a hole, which isn't read. */
 static void test_size_beyond_32_bits(void)
 {
-    const int64_t size = (INT64_C(1) << 32) + 14;
+    const int64_t size = (INT64_C(1) << 32) + BARE_FRAME;
     FILE *file = fopen("a.tlog", "wb");
     tlog_reader *reader;
     tlog_batch batch;
@@ -326,7 +342,7 @@ static void test_size_beyond_32_bits(void)
     fclose(file);
     assert(truncate("a.tlog", size) == 0);
     reader = tlog_open(".");
-    assert(tlog_read(reader, 1, &batch) && batch.file_size == size && batch.end == 14);
+    assert(tlog_read(reader, 1, &batch) && batch.file_size == size && batch.end == BARE_FRAME);
     tlog_close(reader);
     assert(unlink("a.tlog") == 0);
 }
