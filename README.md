@@ -1,14 +1,19 @@
 # telemetry-sample
 
-Prints a small random sample of the records in a folder of vehicle telemetry logs, favoring recent
-ones, so that you can look through them by hand. The logs are read by a C library in reader/.
+telemetry-sample is for field engineers who have months of vehicle telemetry, and want a few records
+to look through by hand. It reads a folder of `.tlog` logs and prints a small random sample of their
+records, in which recent ones are more likely. If a log is damaged, it reports that and samples the
+rest.
 
 ## Running it
-Build it on a machine with a C compiler. Keep the folder out/telemetry-sample.foreign beside it.
+You need Stet and a C compiler, since the logs are read by a C library in reader/. Build the program
+from the top of this project:
 
     stet build -o out/telemetry-sample
 
-testdata/fleet has 90 days of logs from two vans:
+That also makes the folder out/telemetry-sample.foreign, which has to stay beside the program.
+
+The folder testdata/fleet has 90 days of logs from two vans. This draws five of their records:
 
     $ out/telemetry-sample --size 5 --seed 2 testdata/fleet
     2026-11-18T09:50:38.523Z	17	van-17.tlog:4011	speed=55 rpm=2010 coolant=94
@@ -17,31 +22,50 @@ testdata/fleet has 90 days of logs from two vans:
     2026-12-19T06:08:16.647Z	17	van-17.tlog:6609	speed=61 rpm=2142 coolant=94
     2026-12-27T17:36:36.404Z	42	van-42.tlog:7310	speed=78 rpm=2516 coolant=98
 
-The sample is printed oldest first. Each line has the time, the vehicle, the file and byte offset,
+The sample is printed oldest first. Each row has the time, the vehicle, the file and byte offset,
 and the payload, with tabs between them. Any byte that isn't printable ASCII is shown as `\xNN`, and
 a backslash as `\\`.
 
 | Option | Default | Meaning |
 |-|-|-|
-| `-n N`, `--size N` | 20 | How many records to keep in a sample. |
-| `--half-life TIME` | `7d` | A record this much older than another is half as likely at each draw. From `1s` to `3650d`. |
+| `-n N`, `--size N` | 20 | A sample keeps this many records. |
+| `--half-life TIME` | `7d` | A record this much older than another is half as likely at each draw. It can be from `1s` to `3650d`. |
 | `--seed N` | random | With the same logs and options, the same seed gives the same sample. |
-| `--vehicle N` | any | Chooses records with this vehicle number, from 0 to 4294967295 and in digits only, whatever their file is called. Repeat it to choose several. |
-| `--from WHEN` | no limit | Chooses records at or after this time. |
-| `--until WHEN` | no limit | Chooses records strictly before this time, which has to be after `--from`. |
-| `--per-vehicle` | one sample | Keeps a sample for each vehicle that has a chosen record. |
+| `--vehicle N` | any | This chooses records with that vehicle number, whatever their file is called. It has to be from 0 to 4294967295, in digits only. Repeat it to choose several. |
+| `--from WHEN` | no limit | This chooses records at or after a time, such as `2026-11-18`. |
+| `--until WHEN` | no limit | This chooses records strictly before a time, which has to be after `--from`. |
+| `--per-vehicle` | one sample | This keeps a sample for each vehicle that has a chosen record. |
 
 It exits with 0 if all went well, and with 1 if it reported damage or a file that was replaced or that
 it couldn't read, and sampled the rest. It exits with 2 for a bad option, or a folder that it can't
 open or that has no logs, and with 3 if the output couldn't be written. A closed pipe, as after
 `| head`, ends it quietly with 141. Try `out/telemetry-sample testdata/damaged` to see some reports.
 
-Memory depends on how many rows are printed, and not on the length of the logs. A run over 31 million
-records (1.3 GB) took about 11 seconds and 14 MB. With `--per-vehicle`, ten million records from
-100,000 vehicles took about 12 seconds and 630 MB, for two million rows.
+Three things may surprise you:
+- A copy of a log counts twice, so a sample can show the same record under two names.
+- Running as root doesn't let it read another user's private logs. It reports "Permission denied".
+- Inside the log folder, a link to a folder is ignored, unless its name is a log's or has `.tlog.`
+  in it.
+
+## What's proved, and what's only tested
+**The sampling is proved,** for every input. A sample never holds more records than its size, and it
+holds those with the highest priorities, where a record's priority comes from its time and from
+chance. Each sample is offered just the records that you chose for it, and none is made up.
+
+**The C reader's answers are checked on every run.** The program stops without a sample if a time in
+a log goes backward, if a record runs past its file or comes twice, or if part of a log is neither
+read nor reported.
+
+**The rest is only tested.** That includes all of the C reader, and so which files are logs, what's
+in a record and what counts as damage. It also includes the odds of being drawn, the options, the
+printing, and the code that joins these parts.
+
+[Proofs and tests in detail](#proofs-and-tests-in-detail) has the full lists. To check it all, run
+`stet prove --thorough` and then `stet test --thorough --scripts`. The scripts need Python 3 and a C
+compiler with sanitizers.
 
 ## Choosing vehicles and days
-For five records from every van:
+This draws five records from every van:
 
     $ out/telemetry-sample --per-vehicle --size 5 --seed 2 testdata/fleet
     2026-11-18T09:50:38.523Z	17	van-17.tlog:4011	speed=55 rpm=2010 coolant=94
@@ -59,7 +83,7 @@ The samples come in order of vehicle number, each oldest first. However old a ve
 no other vehicle's can push them out. Without `--per-vehicle` there's one sample, even if you name
 several vehicles.
 
-For one van in the week before it failed, say van 17 on 18 November:
+If van 17 failed on 18 November, this draws from its records in the week before:
 
     $ out/telemetry-sample --vehicle 17 --from 2026-11-11 --until 2026-11-18 --size 5 --seed 2 testdata/fleet
     2026-11-13T06:03:55.788Z	17	van-17.tlog:3592	speed=93 rpm=2846 coolant=89
@@ -101,9 +125,8 @@ backward.
 There's no checksum, so damage that leaves a frame looking valid isn't noticed.
 
 The folder's other entries aren't read. Each subfolder gets a line on standard error, and so does
-anything else with `.tlog.` in its name, in any mix of capitals. The rest are ignored. Links inside
-the folder are never followed, so a link to a folder is ignored too, unless its name is a log's or has
-`.tlog.` in it.
+anything else with `.tlog.` in its name, in any mix of capitals. The rest are ignored. A link is
+never followed, so one to a folder doesn't count as a subfolder.
 
     telemetry-sample: 2026-11: not read, since it's a subfolder
     telemetry-sample: a.tlog.1: not read, since its name doesn't end in .tlog
@@ -197,8 +220,13 @@ time is past the landmark by more than 1,024 half-lives for each record that's h
 moves up to it. It moves by a whole number of half-lives, so nothing has to be rounded. Each
 sample has its own landmark. Every record draws its luck, whether or not it's chosen.
 
-## What's proved
-Choosing:
+Memory depends on how many rows are printed, and not on the length of the logs. A run over 31 million
+records (1.3 GB) took about 11 seconds and 14 MB. With `--per-vehicle`, ten million records from
+100,000 vehicles took about 12 seconds and 630 MB, for two million rows.
+
+## Proofs and tests in detail
+### What's proved
+These are proved about choosing:
 - Each sample is offered just the chosen records that belong to it, once each and with the luck that
   they drew.
 - With `--per-vehicle`, every vehicle that has a chosen record gets a sample, and no other vehicle's
@@ -208,7 +236,7 @@ Choosing:
 - A vehicle that you name gets its "no records chosen" line if, and only if, it has no chosen record.
   The same goes for a period that you give without a vehicle.
 
-Sampling:
+These are proved about sampling:
 - A sample never holds more records than its size, and drops none while it has room.
 - It holds the records with the highest priorities of those offered to it. It never makes one up or
   holds one twice, though the same record in two logs counts as two.
@@ -223,7 +251,8 @@ Sampling:
 - The sort for printing puts records oldest first, and loses none. Those with the same time go by
   file name and then by offset.
 
-Reading, given that the reader's answers pass the checks below, which no run can skip:
+These are proved about reading, given that the reader's answers pass the checks below, which no run
+can skip:
 - No record runs past its file or comes twice, and no time in a file goes backward.
 - Every byte that a log had when it was opened is in a record or covered by a report. One report may
   cover all the rest of a file, but the report that a log was replaced covers none of it.
@@ -234,7 +263,7 @@ These proofs are about the parts. The C reader is only tested, and so is the cod
 parts: reading the options, handing each record to the samples, and printing the reports and the
 rows. So it's only tested that every record in a sample is printed, once and in order.
 
-## What's checked as it runs
+### What's checked as it runs
 If one of the reader's answers fails a check, the program stops with 101 and prints no sample. A test
 builds it with a reader that lies in each of these ways, and sees it stop.
 - Times are in range, and within a file never go backward, even from one batch to the next.
@@ -246,29 +275,29 @@ The reader also runs in a sandbox. It can read the log folder and the system's p
 libraries, which include all of /usr, and can't change files or use the network. A test builds the
 program with a reader that tries to, and sees each attempt denied.
 
-## What's only tested
-- All of the C reader. The checks above take its word for which logs there are, how big each is,
-  what's in a record, and whether a frame that it skips or can't read is really at fault. They also
-  see only what it returns, and not what it reads. It's run under memory sanitizers, compared with a
-  separate parser on random, damaged logs, and run on logs that grow, shrink, go or become
-  unreadable meanwhile.
-- Which entries are logs, and which get a "not read" line. The tests try about a thousand names, each
-  as a file, a subfolder, a link and a pipe.
-- That a log that's replaced or cut short before its turn is reported, and that one that only grew
-  isn't. The tests try every series of up to three changes from a few kinds.
-- Which frames jump ahead, and that one wrong time costs one frame at most, since the C reader
-  decides that. The tests try every log of up to five frames from a few kinds, each bit of each time
+### What's only tested
+- The C reader is run under memory sanitizers, compared with a separate parser on random, damaged
+  logs, and run on logs that grow, shrink, go or become unreadable meanwhile. The checks above take
+  its word for which logs there are, how big each is, what's in a record, and whether a frame that it
+  skips or can't read is really at fault. They also see only what it returns, and not what it reads.
+- To see which entries are logs and which get a "not read" line, the tests try about a thousand
+  names, each as a file, a subfolder, a link to a folder and a pipe.
+- A log that's replaced or cut short before its turn is reported, and one that only grew isn't. The
+  tests try every series of up to three changes from a few kinds.
+- The C reader decides which frames jump ahead, so it's only tested that one wrong time costs one
+  frame at most. The tests try every log of up to five frames from a few kinds, each bit of each time
   in a longer one, and a wrong time on either side of a batch's end.
-- Which frames are confirmed after one that's too short, which the C reader also decides. The tests
-  zero every span of a short log and each sector of longer ones, and look for made-up rows.
-- That a report's time and vehicle are those of the frame at its offset, and how they're written.
-  The separate parser reads them from that offset, and the reports have to match in full.
-- That true answers from the reader pass the checks on their offsets and sizes.
-- That the command passes every record to the samples once, prints every report, and prints all that
-  the samples hold, in order of vehicle and then oldest first. For a given seed, a separate sampler
-  works out which records have the highest priorities, and the output has to be just those. It's
-  tried with every combination of `--vehicle`, `--from`, `--until` and `--per-vehicle`.
-- That those four options change no record's luck, and nothing about damage.
-- That luck is within its range, and has the right distribution, so that a record's chance halves
-  with each half-life. Luck that was out of range would stop the program.
-- The options, including how a time is read, the messages and exit codes, and the examples above.
+- It also decides which frames are confirmed after one that's too short. The tests zero every span of
+  a short log and each sector of longer ones, and look for made-up rows.
+- A report's time and vehicle are those of the frame at its offset. The separate parser reads them
+  from that frame, and the reports have to match in full, including how they're written.
+- True answers from the reader pass the checks on their offsets and sizes.
+- The command passes every record to the samples once, prints every report, and prints all that the
+  samples hold, in order of vehicle and then oldest first. For a given seed, a separate sampler works
+  out which records have the highest priorities, and the output has to be just those. It's tried with
+  every combination of `--vehicle`, `--from`, `--until` and `--per-vehicle`.
+- Those four options change no record's luck, and nothing about damage.
+- Luck is within its range, and has the right distribution, so that a record's chance halves with
+  each half-life. Luck that was out of range would stop the program.
+- The tests also cover the options, how a time is read, the messages, the exit codes and the examples
+  above. What happens under root was only tried by hand.
