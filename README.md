@@ -52,9 +52,9 @@ Three things may surprise you:
 holds those with the highest priorities, where a record's priority comes from its time and from
 chance. Each sample is offered just the records that you chose for it, and none is made up.
 
-**The C reader's answers are checked on every run.** The program stops without a sample if a time in
-a log goes backward, if a record runs past its file or comes twice, or if part of a log is neither
-read nor reported.
+**The C reader's answers are checked on every run.** The reader is meant to report damage and leave it
+out. If it ever returned a record twice, or one that runs past its log or goes back in time, or if it
+left out part of a log in silence, the program would stop without a sample.
 
 **The rest is only tested.** That includes all of the C reader, and so which files are logs, what's
 in a record and what counts as damage. It also includes the odds of being drawn, the options, the
